@@ -1,0 +1,15 @@
+# Notes
+
+## Open questions about the spec
+- **Does a member "copy a range" if it copies only part of it?** The spec doesn't say, and both questions are useful, so there's a call for each. `members_copying` wants the whole range inside one copied stretch, and `members_copying_any_of` wants at least one of its positions.
+- **Does a member that's stored plainly copy anything?** We say no, since it has no copied stretches. So neither call lists it, even if it has the same items as the range.
+- **What is "smaller"?** We compare the bytes that each form really holds: one for each item of a plain member, against a divided member's table of pieces and its literals. On a tie, the member stays divided.
+- **What is an item?** We take it to be a byte, which suits both device dumps and gene letters.
+
+## Rules that must always hold
+1. I get back exactly what I added, whether I read a whole member, a slice or one position.
+2. Switching to another reference changes nothing that I read, and every member keeps its id.
+3. Each copied stretch is the longest match available at that point, and the earliest on a tie. An item is a literal only if the reference has it nowhere.
+4. A member is stored plainly exactly when that's smaller, so it never takes more room than its own items.
+5. When I ask who copies a range of the reference, I'm told every member that does, and no other.
+6. A bad id, position or range is refused, and never answered with other items.

@@ -1,0 +1,2 @@
+# variants
+A collection of similar sequences of bytes, each kept as copies from one reference plus literals.
