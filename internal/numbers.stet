@@ -1,0 +1,72 @@
+// A list of sizes that spends no more bytes on each than its largest needs. It keeps the tables of
+// short sequences small, without putting a limit on long ones.
+
+must only panic explicitly
+
+pub type Numbers { cells: Cells }
+
+type Cells = of8(List<u8>) | of16(List<u16>) | of32(List<u32>) | of64(List<Size>)
+
+pub fn Numbers.new() -> Numbers {
+  claim result.size() == 0
+
+  Numbers { cells: :of8([]) }
+}
+
+pub fn Numbers.size(self) -> Size {
+  match @cells {
+    :of8(cells) => cells.size
+    :of16(cells) => cells.size
+    :of32(cells) => cells.size
+    :of64(cells) => cells.size
+  }
+}
+
+pub inline fn Numbers.at(self, index: Int) -> Size {
+  require 0 <= index < @size()
+
+  match @cells {
+    :of8(cells) => cells[index]
+    :of16(cells) => cells[index]
+    :of32(cells) => cells[index]
+    :of64(cells) => cells[index]
+  }
+}
+
+// The bytes that the numbers take.
+pub fn Numbers.stored_size(self) -> Int {
+  match @cells {
+    :of8(cells) => cells.size
+    :of16(cells) => 2 * cells.size
+    :of32(cells) => 4 * cells.size
+    :of64(cells) => 8 * cells.size
+  }
+}
+
+pub fn Numbers.push(edit self, number: Size) {
+  claim @size() == (old self).size() + 1 and @at(@size() - 1) == number
+  claim every index in 0..(old self).size() { @at(index) == (old self).at(index) }
+
+  if @cells is :of8(cells) and number >= 1 << 8 { @cells = :of16(cells.map(cell => u16(cell))) }
+  if @cells is :of16(cells) and number >= 1 << 16 { @cells = :of32(cells.map(cell => u32(cell))) }
+  if @cells is :of32(cells) and number >= 1 << 32 { @cells = :of64(cells.map(cell => Size(cell))) }
+
+  match edit @cells {
+    :of8(cells) => cells.push(u8(number))
+    :of16(cells) => cells.push(u16(number))
+    :of32(cells) => cells.push(u32(number))
+    :of64(cells) => cells.push(number)
+  }
+}
+
+// Frees the room that was set aside for later pushes.
+pub fn Numbers.shrink_to_fit(edit self) {
+  claim identical(self, old self)
+
+  match edit @cells {
+    :of8(cells) => cells.shrink_to_fit()
+    :of16(cells) => cells.shrink_to_fit()
+    :of32(cells) => cells.shrink_to_fit()
+    :of64(cells) => cells.shrink_to_fit()
+  }
+}
