@@ -1,0 +1,35 @@
+// Inputs that several modules' tests share.
+
+import random
+
+// A generated list of these repeats itself often, so matches tie and suffixes share long prefixes.
+pub type Letter = u8 where 'a' <= it <= 'c'
+
+pub fn bytes_of(letters: [Letter]) -> List<u8> { letters.map(letter => u8(letter)) }
+
+// Every word of at most max_size letters from the alphabet.
+pub fn all_words(alphabet: [u8], max_size: Size) -> List<List<u8>> {
+  var words: List<List<u8>> = [[]], next = 0
+  while words[next].size < max_size {
+    for letter in alphabet { words.push(words[next] + [letter]) }
+    next += 1
+  }
+
+  words
+}
+
+// Runs of one byte, repeats of what came before and fresh bytes, as a device dump has.
+pub fn repetitive(edit rng: random.Rng, size: Size, alphabet: [u8]) -> List<u8> {
+  var bytes = List<u8>()
+  while bytes.size < size {
+    count = rng.between(1, 60)
+    match rng.below(3) {
+      0 => bytes.grow_by(count, alphabet[rng.below(alphabet.size)])
+      1 => bytes.append(copy bytes[rng.below(bytes.size + 1)..].first_items(count))
+      else => for _ in 0..count { bytes.push(alphabet[rng.below(alphabet.size)]) }
+    }
+  }
+
+  bytes.truncate(size)
+  bytes
+}

@@ -1,0 +1,154 @@
+// Sorts the suffixes of a text in linear time, by induced sorting (SA-IS: Nong, Zhang and Chan).
+//
+// A suffix is rising if it sorts before the one that starts just after it, and falling otherwise. A
+// valley is where a rising suffix follows a falling one. The order of the valleys settles the order
+// of all the suffixes, and finding it is the same problem on a text of at most half the size.
+
+import ./numbers { Numbers }
+
+// Returns the start of each suffix, in the order that the suffixes sort.
+pub fn sorted(text: [u8]) -> Numbers {
+  if u32.of(text.size) is none { return to_numbers(sort<u8, Int>(text, 256)) }
+
+  to_numbers(sort<u8, u32>(text, 256))
+}
+
+// An integer type that holds symbols or positions. The sort is mostly cache misses, so it works in
+// u32s whenever the text is short enough.
+trait Cell: Plain + Equal {
+  from_int(number: Int) -> Self
+  int(self) -> Int
+}
+
+u8 is Cell {
+  fn from_int(number: Int) -> u8 { u8(number) }
+  fn int(self) -> Int { self }
+}
+
+u32 is Cell {
+  fn from_int(number: Int) -> u32 { u32(number) }
+  fn int(self) -> Int { self }
+}
+
+Int is Cell {
+  fn from_int(number: Int) -> Int { number }
+  fn int(self) -> Int { self }
+}
+
+fn to_numbers<P: Cell>(order: [P]) -> Numbers {
+  var numbers = Numbers.new()
+  for start in order { numbers.push(start.int()) }
+  numbers.shrink_to_fit()
+  numbers
+}
+
+// Every symbol has to be less than symbol_count.
+fn sort<S: Cell, P: Cell>(text: [S], symbol_count: Size) -> List<P> {
+  var order = List.filled(text.size, P.from_int(0))
+  if text.size < 2 { return order }
+
+  buckets = bucket_edges<S, P>(text, symbol_count)
+  valleys = find_valleys<S, P>(text)
+
+  // Inducing from the valleys in any order sorts them by their symbols up to the next valley.
+  induce(text, buckets, valleys, edit order)
+  var is_valley = List.filled(text.size, false)
+  for valley in valleys { is_valley[valley.int()] = true }
+  var sorted_valleys = order.filter(start => is_valley[start.int()])
+
+  // If two of them tie, their order depends on the valleys that follow.
+  name_count = name_valleys(text, valleys, sorted_valleys, edit order)
+  if name_count < valleys.size {
+    names = valleys.map(valley => order[valley.int() / 2])
+    sorted_valleys = sort<P, P>(names, name_count).map(index => valleys[index.int()])
+  }
+
+  induce(text, buckets, sorted_valleys, edit order)
+  order
+}
+
+// The suffixes that begin with a symbol take the ranks from result[symbol] to result[symbol + 1].
+fn bucket_edges<S: Cell, P: Cell>(text: [S], symbol_count: Size) -> List<P> {
+  var edges = List.filled(symbol_count + 1, P.from_int(0))
+  for symbol in text { _ = step(edit edges[symbol.int() + 1], 1) }
+  for symbol in 0..symbol_count {
+    edges[symbol + 1] = P.from_int(edges[symbol + 1].int() + edges[symbol].int())
+  }
+
+  edges
+}
+
+fn find_valleys<S: Cell, P: Cell>(text: [S]) -> List<P> {
+  var valleys = List<P>(), next_rises = false
+  for at in reverse 0..text.size - 1 {
+    rises = text[at].int() < text[at + 1].int() + Int(next_rises)
+    if next_rises and not rises { valleys.push(P.from_int(at + 1)) }
+    next_rises = rises
+  }
+
+  valleys.reverse()
+  valleys
+}
+
+// Puts the valleys at the ends of their buckets, and places every suffix from the one after it. An
+// empty slot holds 0, which is safe because the suffix at 0 has none before it to place.
+fn induce<S: Cell, P: Cell>(text: [S], buckets: [P], valleys: [P], edit order: [P]) {
+  order.fill(P.from_int(0))
+  var tails = copy buckets[1..]
+  for valley in reverse valleys {
+    order[step(edit tails[text[valley.int()].int()], -1)] = valley
+  }
+
+  // Falling suffixes fill each bucket from its head. The last suffix is the least in its bucket.
+  var heads = copy buckets
+  order[step(edit heads[text[text.size - 1].int()], 1) - 1] = P.from_int(text.size - 1)
+  for rank in 0..order.size {
+    start = order[rank].int()
+    if start == 0 { continue }
+    symbol = text[start - 1].int()
+    if symbol >= text[start].int() {
+      order[step(edit heads[symbol], 1) - 1] = P.from_int(start - 1)
+    }
+  }
+
+  // Rising ones fill it from its tail, so a suffix rises if its bucket's tail has come down to it.
+  tails.copy_from(buckets[1..])
+  for rank in reverse 0..order.size {
+    start = order[rank].int()
+    if start == 0 { continue }
+    symbol = text[start - 1].int()
+    next = text[start].int()
+    if symbol < next or (symbol == next and rank >= tails[symbol].int()) {
+      order[step(edit tails[symbol], -1)] = P.from_int(start - 1)
+    }
+  }
+}
+
+// Numbers the valleys in their sorted order, giving two the same name if they have the same symbols
+// up to and including the next valley. Valleys are never adjacent, so each one's name goes in
+// names[valley / 2]. Returns how many names there are.
+fn name_valleys<S: Cell, P: Cell>(text: [S], valleys: [P], in_order: [P], edit names: [P]) -> Size {
+  // Each slot first holds its valley's span. The last one's is 0, as it can't tie with another.
+  for index, valley in valleys {
+    span = if valleys.get(index + 1) is some(next) { next.int() + 1 - valley.int() } else { 0 }
+    names[valley.int() / 2] = P.from_int(span)
+  }
+
+  var count = 0, previous = text[..0]
+  for valley in in_order {
+    start = valley.int()
+    symbols = text[start..start + names[start / 2].int()]
+    if symbols.is_empty() or symbols != previous { count += 1 }
+    names[start / 2] = P.from_int(count - 1)
+    previous = symbols
+  }
+
+  count
+}
+
+// Adds to a counter, and returns its new value.
+inline fn step<P: Cell>(edit counter: P, amount: Int) -> Int {
+  moved = counter.int() + amount
+  counter = P.from_int(moved)
+  moved
+}
