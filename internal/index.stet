@@ -1,0 +1,74 @@
+// Finds where a text best matches the reference, by a binary search of the reference's suffixes.
+
+import ./minima { Minima }
+import ./suffixes
+
+// Holds the starts of a reference's suffixes, in sorted order. It has no copy of the reference, so
+// each search has to be given the one that the index was made from.
+pub type Index { order: Minima }
+
+pub fn Index.new(reference: [u8]) -> Index {
+  Index { order: Minima.new(suffixes.sorted(reference)) }
+}
+
+pub fn Index.stored_size(self) -> Int { @order.stored_size() }
+
+// Returns the start of the longest match for the beginning of the text, and the earliest on a tie.
+// Returns none if not even one byte matches.
+pub fn Index.best_start(self, reference: [u8], text: [u8]) -> Size? {
+  // Find the two ranks that the text sorts between, and how many bytes it shares with each. Every
+  // suffix between two ranks shares at least the lesser of those, so they aren't compared again.
+  var below = -1, above: Int = reference.size, shared_below = 0, shared_above = 0
+  while above - below > 1 {
+    middle = (below + above) / 2
+    suffix = @suffix(reference, middle)
+    known = min(shared_below, shared_above)
+    shared = known + suffix[known..].common_prefix(text[known..]).size
+    if shared < text.size and (shared == suffix.size or suffix[shared] < text[shared]) {
+      (below, shared_below) = (middle, shared)
+    } else {
+      (above, shared_above) = (middle, shared)
+    }
+  }
+
+  // No suffix shares more than those two neighbors do, and the ones that tie are next to them.
+  longest = text[..max(shared_below, shared_above)]
+  if longest.is_empty() { return none }
+
+  first = if shared_below < longest.size {
+    above
+  } else {
+    below - count_leading(below, n => @suffix(reference, below - 1 - n).starts_with(longest))
+  }
+
+  last = if shared_above < longest.size {
+    below
+  } else {
+    after = reference.size - 1 - above
+    above + count_leading(after, n => @suffix(reference, above + 1 + n).starts_with(longest))
+  }
+
+  @order.least(first, last + 1)
+}
+
+inline fn Index.suffix(self, reference: [u8], rank: Int) -> [u8] {
+  reference[@order.numbers().at(rank)..]
+}
+
+// Counts the numbers in 0..limit that pass, given that those come before all that don't. The count
+// is usually 0 or small, so this doubles its stride from the start before it bisects.
+inline fn count_leading(limit: Int, passes: fn(Int) -> Bool) -> Int {
+  var low = 0, stride = 1
+  while low + stride <= limit and passes(low + stride - 1) {
+    low += stride
+    stride *= 2
+  }
+
+  var high = min(low + stride - 1, limit)
+  while low < high {
+    middle = (low + high) / 2
+    if passes(middle) { low = middle + 1 } else { high = middle }
+  }
+
+  low
+}
