@@ -5,13 +5,20 @@ import ./suffixes
 
 // Holds the starts of a reference's suffixes, in sorted order. It has no copy of the reference, so
 // each search has to be given the one that the index was made from.
-pub type Index { order: Minima }
+pub type Index { order: Minima, has_byte: [Bool; 256] }
 
 pub fn Index.new(reference: [u8]) -> Index {
-  Index { order: Minima.new(suffixes.sorted(reference)) }
+  var has_byte = [false; 256]
+  for byte in reference { has_byte[byte] = true }
+  Index { order: Minima.new(suffixes.sorted(reference)), has_byte }
 }
 
 pub fn Index.stored_size(self) -> Int { @order.stored_size() }
+
+// Counts the bytes at the beginning of the text that the reference has nowhere.
+pub fn Index.count_absent(self, text: [u8]) -> Size {
+  text.find_where(byte => @has_byte[byte]) else text.size
+}
 
 // Returns the start of the longest match for the beginning of the text, and the earliest on a tie.
 // Returns none if not even one byte matches.

@@ -1,5 +1,5 @@
 import random
-import ./samples { Letter, all_words, bytes_of, repetitive }
+import ./samples { all_words, repetitive }
 
 // The plain version, which tries every start.
 fn best_start_by_scan(reference: [u8], text: [u8]) -> Size? {

@@ -33,3 +33,16 @@ pub fn repetitive(edit rng: random.Rng, size: Size, alphabet: [u8]) -> List<u8> 
   bytes.truncate(size)
   bytes
 }
+
+// Replaces, inserts or deletes a few bytes at each of some places.
+pub fn mutated(edit rng: random.Rng, original: [u8], changes: Size, alphabet: [u8]) -> List<u8> {
+  var bytes = copy original
+  for _ in 0..changes {
+    start = rng.between(0, bytes.size)
+    end = min(start + rng.below(4), bytes.size)
+    inserted = List.filled_by(rng.below(4), _ => alphabet[rng.below(alphabet.size)])
+    bytes.replace_range(start, end, inserted)
+  }
+
+  bytes
+}

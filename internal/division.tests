@@ -1,0 +1,58 @@
+import random
+import ./model
+import ./samples { all_words, mutated, repetitive }
+
+fn divided(reference: [u8], sequence: [u8]) -> Division {
+  divide(reference, Index.new(reference), sequence, Size.largest()) else panic("there's no budget")
+}
+
+fn described(reference: Str, sequence: Str) -> Text {
+  words = divided(reference, sequence).pieces(reference).map(piece => match piece {
+    :copied(stretch) => "{stretch.start}..{stretch.end}"
+    :literals(run) => run.utf8_lossy()
+  })
+
+  words.join(" ")
+}
+
+test described {
+  "abcdef", "abcdef"   => "0..6"
+  "abcdef", "defabc"   => "3..6 0..3"
+  "abcdef", "abXYef"   => "0..2 XY 4..6"
+  "abcdef", "abfdef"   => "0..2 5..6 3..6"  // One item is a copy too, if the reference has it.
+  "ab.abc.abc", "abcb" => "3..6 1..2"
+  "aa", "aaaaa"        => "0..2 0..2 0..1"
+  "ab", "abXXab"       => "0..2 XX 0..2"  // A copy never runs on into the literals.
+  "", "abc"            => "abc"
+  "abc", ""            => ""
+}
+
+fn expect_as_model(reference: [u8], sequence: [u8]) {
+  division = divided(reference, sequence)
+  pieces = model.greedy_pieces(reference, sequence)
+  expect division.pieces(reference) == pieces
+  expect division.stored_size() == model.divided_size(reference, pieces)
+}
+
+test "every pair of short words is divided as the model says" {
+  sequences = all_words("abc", 4)
+  for reference in all_words("ab", 5) {
+    for sequence in sequences { expect_as_model(reference, sequence) }
+  }
+}
+
+test "any bytes are divided as the model says" (reference: List<u8>, sequence: List<u8>) {
+  expect_as_model(reference, sequence)
+}
+
+test "a variant of a repetitive reference is divided as the model says" (seed: u32) {
+  var rng = random.new(seed)
+  reference = repetitive(edit rng, rng.below(600), "acgt")
+  expect_as_model(reference, mutated(edit rng, reference, rng.below(20), "acgtnn"))
+}
+
+test "a division may use all of its budget, and no more" {
+  index = Index.new("abcdef")
+  expect divide("abcdef", index, "abXYef", 8) is not none
+  expect divide("abcdef", index, "abXYef", 7) is none
+}
