@@ -45,6 +45,32 @@ pub fn Division.stored_size(self) -> Int {
   @ends.stored_size() + @sources.stored_size() + @literals.size
 }
 
+// The number of bytes in the sequence.
+pub fn Division.length(self) -> Size { @start_of(@ends.size()) }
+
+pub fn Division.at(self, reference: [u8], position: Size) -> u8 {
+  require position < @length()
+
+  piece = @piece_at(position)
+  @bytes_of(reference, piece)[position - @start_of(piece)]
+}
+
+// Reads only the pieces that the slice touches.
+pub fn Division.slice(self, reference: [u8], start: Size, end: Size) -> List<u8> {
+  require start <= end <= @length()
+
+  var out = List<u8>()
+  out.reserve_exact(end - start)
+  var piece = @piece_at(start)
+  while start + out.size < end {
+    at = start + out.size
+    out.extend(@bytes_of(reference, piece)[at - @start_of(piece)..].first_items(end - at))
+    piece += 1
+  }
+
+  out
+}
+
 pub fn Division.pieces(self, reference: [u8]) -> List<Piece> {
   List.filled_by(@ends.size(), piece => {
     start = @sources.at(piece)
@@ -55,6 +81,17 @@ pub fn Division.pieces(self, reference: [u8]) -> List<Piece> {
       Piece.literals(copy bytes)
     }
   })
+}
+
+// The first piece that ends after the position, or the number of pieces if none does.
+fn Division.piece_at(self, position: Size) -> Size {
+  var low = 0, high: Int = @ends.size()
+  while low < high {
+    middle = (low + high) / 2
+    if @ends.at(middle) <= position { low = middle + 1 } else { high = middle }
+  }
+
+  low
 }
 
 // Where a piece starts in the sequence.

@@ -56,3 +56,20 @@ test "a division may use all of its budget, and no more" {
   expect divide("abcdef", index, "abXYef", 8) is not none
   expect divide("abcdef", index, "abXYef", 7) is none
 }
+
+test "every position and every slice reads back" {
+  reference = "abcdefgh"
+  sequence = each("", "X", "abcdefgh", "XYabcZfghhhXcdeYZ")
+  division = divided(reference, sequence)
+  expect division.length() == sequence.size
+  for start in 0..=sequence.size {
+    if start < sequence.size { expect division.at(reference, start) == sequence[start] }
+    for end in start..=sequence.size {
+      expect division.slice(reference, start, end) == sequence.bytes[start..end]
+    }
+  }
+}
+
+test "any bytes read back" (reference: List<u8>, sequence: List<u8>) {
+  expect divided(reference, sequence).slice(reference, 0, sequence.size) == sequence
+}
