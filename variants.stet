@@ -1,3 +1,88 @@
-// A collection of similar sequences of bytes, each kept as copies from one reference plus literals.
+// A collection of similar sequences of bytes, each kept as copies from one reference plus literals,
+// with direct access to any position of any member.
+//
+// Positions count from 0, and a range runs from its start up to, but not including, its end.
 
 pub module
+
+import ./internal/division
+import ./internal/index { Index }
+import ./internal/member { Member }
+
+// A part of a member: either :copied(stretch), or :literals(bytes) that the reference has nowhere.
+pub type Piece = division.Piece
+
+// A range of the reference, with a start and an end.
+pub type Stretch = division.Stretch
+
+pub type Problem = no_member(Int) | bad_position(BadPosition) | bad_range(BadRange)
+
+// The length is that of the member or the reference that was asked about.
+pub data BadPosition { position: Int, length: Size }
+pub data BadRange { start: Int, end: Int, length: Size }
+
+Problem is Shown {
+  fn text(self) -> Text {
+    match self {
+      :no_member(id) => "no member has the id {id}"
+      :bad_position(bad) => "position {bad.position} isn't in 0..{bad.length}"
+      :bad_range(bad) => "{bad.start}..{bad.end} isn't a range within 0..{bad.length}"
+    }
+  }
+}
+
+pub type Collection { pub readonly reference: List<u8>, index: Index, members: List<Member> }
+
+// Makes an empty collection, with its own copy of the reference.
+pub fn Collection.new(reference: [u8]) -> Collection {
+  Collection { reference: copy reference, index: Index.new(reference), members: [] }
+}
+
+// The number of members. Their ids are 0..count().
+pub fn Collection.count(self) -> Size { @members.size }
+
+// Adds a member, and returns its id.
+pub fn Collection.add(edit self, sequence: [u8]) -> ignorable Size {
+  @members.push(Member.new(@reference, @index, sequence))
+  @members.size - 1
+}
+
+// The number of bytes that a member reads back as.
+pub fn Collection.length(self, id: Int) -> Size fails Problem { @member(id).length() }
+
+// Reads a whole member.
+pub fn Collection.read(self, id: Int) -> List<u8> fails Problem { @slice(id, 0, @length(id)) }
+
+// Reads one byte of a member.
+pub fn Collection.at(self, id: Int, position: Int) -> u8 fails Problem {
+  member = @member(id)
+  length = member.length()
+  if not 0 <= position < length { fail :bad_position(BadPosition { position, length }) }
+  member.at(@reference, position)
+}
+
+// Reads a range of a member, without unpacking the rest.
+pub fn Collection.slice(self, id: Int, start: Int, end: Int) -> List<u8> fails Problem {
+  member = @member(id)
+  check_range(start, end, member.length())
+  member.slice(@reference, start, end)
+}
+
+// Returns the pieces that a member is stored as, in order, or none if it's stored plainly.
+pub fn Collection.pieces(self, id: Int) -> List<Piece>? fails Problem {
+  @member(id).pieces(@reference)
+}
+
+// Whether a member is stored as its own bytes, which it is if its pieces would take more room.
+pub fn Collection.is_plain(self, id: Int) -> Bool fails Problem { @member(id) is :plain(_) }
+
+// The bytes that a member's data takes, in the form that it's stored in.
+pub fn Collection.stored_size(self, id: Int) -> Int fails Problem { @member(id).stored_size() }
+
+fn Collection.member(self, id: Int) -> read Member fails Problem {
+  @members.get(id) else fail :no_member(id)
+}
+
+fn check_range(start: Int, end: Int, length: Size) fails Problem {
+  if not 0 <= start <= end <= length { fail :bad_range(BadRange { start, end, length }) }
+}

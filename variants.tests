@@ -1,0 +1,97 @@
+import random
+import ./internal/model
+import ./internal/samples { mutated, repetitive }
+
+const pangram = "the quick brown fox jumps over the lazy dog"
+
+fn copied(start: Size, end: Size) -> Piece { :copied(Stretch { start, end }) }
+
+test "a member is kept as copies and literals, and reads back" {
+  var collection = Collection.new(pangram)
+  id = collection.add("the quick RED fox jumps")
+  expect id == 0 and collection.count() == 1 and collection.length(id) == 23
+  expect collection.pieces(id) == [copied(0, 10), :literals(copy "RED".bytes), copied(15, 25)]
+  expect collection.stored_size(id) == 9
+  expect collection.read(id) == "the quick RED fox jumps".bytes
+  expect collection.slice(id, 8, 15) == "k RED f".bytes
+  expect collection.at(id, 11) == 'E'
+}
+
+fn stored_as(sequence: Str) -> Text {
+  var collection = Collection.new(pangram)
+  id = collection.add(sequence)
+  "{if collection.is_plain(id) { "plain" } else { "divided" }} in {collection.stored_size(id)}"
+}
+
+test stored_as {
+  "q"      => "plain in 1"
+  "qu"     => "divided in 2"  // On a tie, it stays divided.
+  "qui"    => "divided in 2"
+  "quicX"  => "divided in 5"
+  "quiX"   => "plain in 4"
+  "XYZ"    => "plain in 3"
+  "zyxwvu" => "plain in 6"
+  ""       => "divided in 0"
+}
+
+test "a bad id, position or range is refused" {
+  var collection = Collection.new(pangram)
+  id = collection.add(each("quick", "QUICK"))
+
+  for bad in [-1, 1, Int.min_value(), Int.max_value()] {
+    expect collection.read(bad) fails :no_member(_)
+    expect collection.length(bad) fails :no_member(_)
+    expect collection.at(bad, 0) fails :no_member(_)
+    expect collection.slice(bad, 0, 0) fails :no_member(_)
+    expect collection.pieces(bad) fails :no_member(_)
+    expect collection.is_plain(bad) fails :no_member(_)
+    expect collection.stored_size(bad) fails :no_member(_)
+  }
+
+  for position in [-1, 5, Int.min_value(), Int.max_value()] {
+    expect collection.at(id, position) fails :bad_position(_)
+  }
+
+  for (start, end) in [(-1, 2), (3, 2), (0, 6), (6, 6), (Int.min_value(), Int.max_value())] {
+    expect collection.slice(id, start, end) fails :bad_range(_)
+  }
+
+  expect collection.slice(id, 5, 5).is_empty()
+}
+
+test "a refusal says what was asked for" {
+  var collection = Collection.new(pangram), messages = List<Text>()
+  id = collection.add("quick")
+  _ = collection.read(7) catch e { messages.push("{e}") }
+  _ = collection.at(id, 5) catch e { messages.push("{e}") }
+  _ = collection.slice(id, 2, 9) catch e { messages.push("{e}") }
+  expect messages
+    == ["no member has the id 7", "position 5 isn't in 0..5", "2..9 isn't a range within 0..5"]
+}
+
+// Expects a member to read as the sequence, and to be stored as the model says.
+fn expect_member(collection: Collection, id: Int, reference: [u8], sequence: [u8]) {
+  expect collection.read(id) == sequence and collection.length(id) == sequence.size
+  for position in 0..sequence.size by 7 {
+    end = min(position + 20, sequence.size)
+    expect collection.at(id, position) == sequence[position]
+    expect collection.slice(id, position, end) == sequence[position..end]
+  }
+
+  pieces = model.greedy_pieces(reference, sequence)
+  divided_size = model.divided_size(reference, pieces)
+  expect collection.stored_size(id) == min(sequence.size, divided_size)
+  expect collection.is_plain(id) == (sequence.size < divided_size)
+  expect collection.pieces(id) == if sequence.size < divided_size { none } else { some(pieces) }
+}
+
+test "members from near to far are stored as the model says" (seed: u32) {
+  var rng = random.new(seed)
+  reference = repetitive(edit rng, rng.below(400), "acgt")
+  var collection = Collection.new(reference)
+  for changes in [0, 3, 30, 100] {
+    sequence = mutated(edit rng, reference, changes, "acgtn")
+    id = collection.add(sequence)
+    expect_member(collection, id, reference, sequence)
+  }
+}
