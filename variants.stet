@@ -79,6 +79,31 @@ pub fn Collection.is_plain(self, id: Int) -> Bool fails Problem { @member(id) is
 // The bytes that a member's data takes, in the form that it's stored in.
 pub fn Collection.stored_size(self, id: Int) -> Int fails Problem { @member(id).stored_size() }
 
+// Returns the ids, in order, of the members that copy this whole range of the reference within one
+// stretch. A member that's stored plainly copies nothing, and nobody copies an empty range.
+pub fn Collection.members_copying(self, start: Int, end: Int) -> List<Size> fails Problem {
+  check_range(start, end, @reference.size)
+  if start == end { return [] }
+  @members_with_stretch(starts_by: start, reaches: end)
+}
+
+// The same, for the members that copy at least one position of the range.
+pub fn Collection.members_copying_any_of(self, start: Int, end: Int) -> List<Size> fails Problem {
+  check_range(start, end, @reference.size)
+  if start == end { return [] }
+  @members_with_stretch(starts_by: end - 1, reaches: start + 1)
+}
+
+// This scans the members' pieces, since an index of them would take as much room again.
+fn Collection.members_with_stretch(self, starts_by: Size, reaches: Size) -> List<Size> {
+  var ids = List<Size>()
+  for id, member in @members {
+    if member is :divided(division) and division.has_stretch(starts_by, reaches) { ids.push(id) }
+  }
+
+  ids
+}
+
 fn Collection.member(self, id: Int) -> read Member fails Problem {
   @members.get(id) else fail :no_member(id)
 }

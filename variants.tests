@@ -95,3 +95,63 @@ test "members from near to far are stored as the model says" (seed: u32) {
     expect_member(collection, id, reference, sequence)
   }
 }
+
+test "it says who copies all of a range, and who copies any of it" {
+  var collection = Collection.new(pangram)
+  whole = collection.add(pangram)
+  changed = collection.add("the quick brOwn fox")
+  split = collection.add("the quick br--own fox")
+  tail = collection.add("lazy dog!")
+
+  // "brown" is at 10..15.
+  expect collection.members_copying(10, 15) == [whole]
+  expect collection.members_copying_any_of(10, 15) == [whole, changed, split]
+  expect collection.members_copying_any_of(12, 13) == [whole, split]
+  expect collection.members_copying(35, 43) == [whole, tail]
+
+  // A stretch that only touches a range has none of it.
+  expect collection.members_copying_any_of(19, 35) == [whole]
+  expect collection.members_copying(12, 12).is_empty()
+  expect collection.members_copying_any_of(12, 12).is_empty()
+}
+
+test "a member copies only the place that it's stored from, and a plain one copies nothing" {
+  var collection = Collection.new("abcd-abcd")
+  divided = collection.add("abcd")
+  plain = collection.add("abXY")
+  expect collection.is_plain(plain)
+  expect collection.members_copying_any_of(0, 9) == [divided]
+  expect collection.members_copying_any_of(5, 9).is_empty()
+}
+
+test "a range that isn't in the reference is refused" {
+  collection = Collection.new("abc")
+  for (start, end) in [(-1, 2), (2, 1), (0, 4), (4, 4), (Int.min_value(), Int.max_value())] {
+    expect collection.members_copying(start, end) fails :bad_range(_)
+    expect collection.members_copying_any_of(start, end) fails :bad_range(_)
+  }
+}
+
+// Asks about every range of the reference, and works out the answers position by position.
+fn expect_copiers(collection: Collection, reference: [u8], sequences: [List<u8>]) {
+  stretches = sequences.map(sequence => model.stored_stretches(reference, sequence))
+  ids = List.filled_by(sequences.size, id => Size(id))
+  for start in 0..reference.size {
+    for end in start + 1..=reference.size {
+      positions = List.filled_by(end - start, offset => start + offset)
+      expect collection.members_copying(start, end)
+        == ids.filter(id => stretches[id].any(s => positions.all(at => s.start <= at < s.end)))
+      expect collection.members_copying_any_of(start, end)
+        == ids.filter(id => stretches[id].any(s => positions.any(at => s.start <= at < s.end)))
+    }
+  }
+}
+
+test "every range has the copiers that the model gives it" (seed: u32) {
+  var rng = random.new(seed)
+  reference = repetitive(edit rng, rng.below(30), "acgt")
+  sequences = List.filled_by(5, changes => mutated(edit rng, reference, changes, "acgtn"))
+  var collection = Collection.new(reference)
+  for sequence in sequences { collection.add(sequence) }
+  expect_copiers(collection, reference, sequences)
+}

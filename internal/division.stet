@@ -83,6 +83,18 @@ pub fn Division.pieces(self, reference: [u8]) -> List<Piece> {
   })
 }
 
+// Whether one copied stretch starts at or before one position and ends at or after another. The
+// first has to be inside the reference, which is what leaves out the literals.
+pub fn Division.has_stretch(self, starts_by: Size, reaches: Size) -> Bool {
+  for piece in 0..@sources.size() {
+    start = @sources.at(piece)
+    end = start + (@ends.at(piece) - @start_of(piece))
+    if start <= starts_by and end >= reaches { return true }
+  }
+
+  false
+}
+
 // The first piece that ends after the position, or the number of pieces if none does.
 fn Division.piece_at(self, position: Size) -> Size {
   var low = 0, high: Int = @ends.size()

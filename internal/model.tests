@@ -50,6 +50,13 @@ pub fn divided_size(reference: [u8], pieces: [Piece]) -> Int {
   pieces.size * (width(length) + width(largest_source)) + literal_count
 }
 
+// The stretches that a member copies, which are none if it's smaller when stored plainly.
+pub fn stored_stretches(reference: [u8], sequence: [u8]) -> List<Stretch> {
+  pieces = greedy_pieces(reference, sequence)
+  if sequence.size < divided_size(reference, pieces) { return [] }
+  pieces.filter_map(piece => if piece is :copied(stretch) { some(stretch) } else { none })
+}
+
 table width(largest: Int) -> Int {
   0..=0xff               => 1
   0x100..=0xffff         => 2
