@@ -47,6 +47,18 @@ pub fn Collection.add(edit self, sequence: [u8]) -> ignorable Size {
   @members.size - 1
 }
 
+// Stores every member again, as if it had been added against the new reference. Ids don't change,
+// and only one member is unpacked at a time.
+pub fn Collection.switch_reference(edit self, reference: [u8]) {
+  index = Index.new(reference)
+  for edit member in @members {
+    member = Member.new(reference, index, member.slice(@reference, 0, member.length()))
+  }
+
+  @reference = copy reference
+  @index = index
+}
+
 // The number of bytes that a member reads back as.
 pub fn Collection.length(self, id: Int) -> Size fails Problem { @member(id).length() }
 

@@ -155,3 +155,66 @@ test "every range has the copiers that the model gives it" (seed: u32) {
   for sequence in sequences { collection.add(sequence) }
   expect_copiers(collection, reference, sequences)
 }
+
+test "a switch of reference can make a plain member divided, and a divided one plain" {
+  var collection = Collection.new(pangram)
+  lower = collection.add("the quick brown")
+  upper = collection.add("THE QUICK BROWN")
+  expect not collection.is_plain(lower) and collection.is_plain(upper)
+
+  collection.switch_reference(collection.read(upper))
+  expect collection.reference == "THE QUICK BROWN".bytes
+  expect collection.is_plain(lower) and collection.pieces(upper) == [copied(0, 15)]
+  expect collection.read(lower) == "the quick brown".bytes
+  expect collection.members_copying(0, 15) == [upper]
+}
+
+test "members outlast a switch to an empty reference and back" {
+  var collection = Collection.new(pangram)
+  id = collection.add(pangram)
+  collection.switch_reference("")
+  expect collection.is_plain(id) and collection.read(id) == pangram.bytes
+  collection.switch_reference(pangram)
+  collection.switch_reference(collection.reference)
+  expect collection.pieces(id) == [copied(0, 43)]
+}
+
+// A step's number seeds the sequence or the reference that it makes from the current reference.
+type Step = add_near(u8) | add_unrelated(u8) | switch_near(u8) | switch_unrelated(u8)
+type Steps = List<Step> where it.size <= 10
+
+fn near(seed: u8, reference: [u8]) -> List<u8> {
+  var rng = random.new(seed)
+  mutated(edit rng, reference, rng.below(4), "acgtn")
+}
+
+fn unrelated(seed: u8) -> List<u8> {
+  var rng = random.new(seed)
+  repetitive(edit rng, rng.below(24), [0, 'a', 'c', 255])
+}
+
+test "after any steps, it's as if each member had been added against the reference" (steps: Steps) {
+  var reference = copy "gattacagattacacatgcc".bytes, sequences = List<List<u8>>()
+  var collection = Collection.new(reference)
+  for step in steps {
+    match step {
+      :add_near(seed) => sequences.push(near(seed, reference))
+      :add_unrelated(seed) => sequences.push(unrelated(seed))
+      :switch_near(seed) => reference = near(seed, reference)
+      :switch_unrelated(seed) => reference = unrelated(seed)
+    }
+
+    match step {
+      :add_near(_) | :add_unrelated(_) => {
+        id = sequences.size - 1
+        expect collection.add(sequences[id]) == id
+      }
+      :switch_near(_) | :switch_unrelated(_) => collection.switch_reference(reference)
+    }
+
+    expect collection.reference == reference and collection.count() == sequences.size
+    for id, sequence in sequences { expect_member(collection, id, reference, sequence) }
+  }
+
+  expect_copiers(collection, reference, sequences)
+}
