@@ -31,25 +31,30 @@ Problem is Shown {
   }
 }
 
-pub type Collection { pub readonly reference: List<u8>, index: Index, members: List<Member> }
+pub type Collection {
+  pub readonly reference: List<u8>,
+  members: List<Member> = [],
+  index: Index? = none,  // Only adding needs it, and it's several times the size of the reference.
+}
 
 // Makes an empty collection, with its own copy of the reference.
-pub fn Collection.new(reference: [u8]) -> Collection {
-  Collection { reference: copy reference, index: Index.new(reference), members: [] }
-}
+pub fn Collection.new(reference: [u8]) -> Collection { Collection { reference: copy reference } }
 
 // The number of members. Their ids are 0..count().
 pub fn Collection.count(self) -> Size { @members.size }
 
-// Adds a member, and returns its id.
+// Adds a member, and returns its id. If the reference has no search index yet, this builds one.
 pub fn Collection.add(edit self, sequence: [u8]) -> ignorable Size {
-  @members.push(Member.new(@reference, @index, sequence))
+  index = @index.take() else Index.new(@reference)
+  @members.push(Member.new(@reference, index, sequence))
+  @index = index
   @members.size - 1
 }
 
 // Stores every member again, as if it had been added against the new reference. Ids don't change,
 // and only one member is unpacked at a time.
 pub fn Collection.switch_reference(edit self, reference: [u8]) {
+  @drop_index()  // Otherwise there would be two at once.
   index = Index.new(reference)
   for edit member in @members {
     member = Member.new(reference, index, member.slice(@reference, 0, member.length()))
@@ -57,6 +62,14 @@ pub fn Collection.switch_reference(edit self, reference: [u8]) {
 
   @reference = copy reference
   @index = index
+}
+
+// Frees the search index, for when there's nothing more to add. A later `add` builds it again.
+pub fn Collection.drop_index(edit self) { @index = none }
+
+// The bytes of data that the collection holds: the reference, the members and the index, if any.
+pub fn Collection.total_size(self) -> Int {
+  @reference.size + @members.sum(member => member.stored_size()) + (@index?.stored_size() else 0)
 }
 
 // The number of bytes that a member reads back as.

@@ -180,7 +180,7 @@ test "members outlast a switch to an empty reference and back" {
 }
 
 // A step's number seeds the sequence or the reference that it makes from the current reference.
-type Step = add_near(u8) | add_unrelated(u8) | switch_near(u8) | switch_unrelated(u8)
+type Step = add_near(u8) | add_unrelated(u8) | switch_near(u8) | switch_unrelated(u8) | drop_index
 type Steps = List<Step> where it.size <= 10
 
 fn near(seed: u8, reference: [u8]) -> List<u8> {
@@ -202,6 +202,7 @@ test "after any steps, it's as if each member had been added against the referen
       :add_unrelated(seed) => sequences.push(unrelated(seed))
       :switch_near(seed) => reference = near(seed, reference)
       :switch_unrelated(seed) => reference = unrelated(seed)
+      :drop_index => {}
     }
 
     match step {
@@ -210,6 +211,7 @@ test "after any steps, it's as if each member had been added against the referen
         expect collection.add(sequences[id]) == id
       }
       :switch_near(_) | :switch_unrelated(_) => collection.switch_reference(reference)
+      :drop_index => collection.drop_index()
     }
 
     expect collection.reference == reference and collection.count() == sequences.size
@@ -217,4 +219,18 @@ test "after any steps, it's as if each member had been added against the referen
   }
 
   expect_copiers(collection, reference, sequences)
+}
+
+test "without its index, a collection holds just the reference and its members' pieces" {
+  var collection = Collection.new(pangram)
+  expect collection.total_size() == 43
+  id = collection.add("the quick RED fox jumps")
+  expect collection.total_size() > 2 * 43 + 9
+
+  collection.drop_index()
+  expect collection.total_size() == 43 + 9
+  expect collection.read(id) == "the quick RED fox jumps".bytes
+
+  later = collection.add("lazy dog")
+  expect collection.pieces(later) == [copied(35, 43)]
 }
