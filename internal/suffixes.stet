@@ -60,6 +60,8 @@ fn sort<S: Cell, P: Cell>(text: [S], symbol_count: Size) -> List<P> {
   name_count = name_valleys(text, valleys, sorted_valleys, edit order)
   if name_count < valleys.size {
     names = valleys.map(valley => order[valley.int() / 2])
+
+    // allow(may-not-terminate): each level has at most half as many symbols as the one above.
     sorted_valleys = sort<P, P>(names, name_count).map(index => valleys[index.int()])
   }
 

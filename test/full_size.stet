@@ -1,0 +1,108 @@
+// Stores thousands of near-identical sequences, checks what they read back as and how much room
+// they take, and prints how long each job took.
+import random
+import variants { Collection }
+
+const reference_size = 1_000_000
+const member_count = 2000
+const changes = 100
+const slice_size = 100
+
+fn random_sequence(edit rng: random.Rng, size: Size, alphabet: [u8]) -> List<u8> {
+  List.filled_by(size, _ => alphabet[rng.below(alphabet.size)])
+}
+
+// Blocks of data, of zeros and of erased flash, so that long matches tie in many places.
+fn device_dump(edit rng: random.Rng) -> List<u8> {
+  var dump = List<u8>()
+  while dump.size < reference_size {
+    size = rng.between(1000, 50_000)
+    match rng.below(3) {
+      0 => dump.grow_by(size, 0)
+      1 => dump.grow_by(size, 0xff)
+      else => dump.append(rng.bytes(size))
+    }
+  }
+
+  dump.truncate(reference_size)
+  dump
+}
+
+// The same id always gives the same member, so the members needn't be kept to be compared.
+fn variant(original: [u8], id: Int, alphabet: [u8]) -> List<u8> {
+  var rng = random.new(id), out = List<u8>(), at = 0
+  for place in List.filled_by(changes, _ => rng.below(original.size - 2)).sorted() {
+    if place < at { continue }
+    out.extend(original[at..place])
+    out.append(random_sequence(edit rng, rng.below(3), alphabet))
+    at = place + rng.below(3)
+  }
+
+  out.extend(original[at..])
+  out
+}
+
+fn timed<E>(job: Str, work: fn() fails E) fails E {
+  start = Clock.monotonic()
+  work()
+  Console.print("  {job}: {Clock.monotonic() - start}")
+}
+
+fn check(holds: Bool, rule: Str) {
+  if not holds { panic("broken: {rule}") }
+}
+
+fn check_members(collection: Collection, original: [u8], alphabet: [u8]) {
+  var rng = random.new(0)
+  for id in 0..member_count {
+    expected = variant(original, id, alphabet)
+    start = rng.below(expected.size - slice_size)
+    end = start + slice_size
+    check(collection.read(id) == expected, "a member reads back")
+    check(collection.slice(id, start, end) == expected[start..end], "a slice reads back")
+    check(collection.stored_size(id) < expected.size / 100, "a member takes under 1% of its length")
+  }
+}
+
+fn run(title: Str, original: [u8], alphabet: [u8]) {
+  Console.print("{member_count} {title} of {reference_size} bytes, with {changes} changes each")
+  var collection = Collection.new(original), rng = random.new(0)
+  timed("make and add them", () => {
+    for id in 0..member_count { collection.add(variant(original, id, alphabet)) }
+  })
+
+  with_index = collection.total_size()
+  collection.drop_index()
+  Console.print("  room: {collection.total_size()} bytes, or {with_index} with the index")
+  check_members(collection, original, alphabet)
+
+  timed("read a million slices of {slice_size} bytes", () => {
+    for _ in 0..1_000_000 {
+      start = rng.below(reference_size / 2)
+      slice = collection.slice(rng.below(member_count), start, start + slice_size)
+      check(slice.size == slice_size, "a slice has the size that was asked for")
+    }
+  })
+
+  timed("ask who copies 100 ranges", () => {
+    for _ in 0..100 {
+      start = rng.below(reference_size - 1000)
+      whole = collection.members_copying(start, start + 1000)
+      check(whole.is_sorted(), "copiers are listed in order")
+    }
+  })
+
+  timed("switch reference", () => collection.switch_reference(variant(original, 0, alphabet)))
+  check_members(collection, original, alphabet)
+
+  unrelated = rng.bytes(reference_size)
+  timed("add an unrelated sequence", () => { collection.add(unrelated) })
+  check(collection.is_plain(member_count), "an unrelated sequence is stored plainly")
+  check(collection.read(member_count) == unrelated, "a plain member reads back")
+}
+
+fn main() {
+  var rng = random.new(-1)
+  run("genomes", random_sequence(edit rng, reference_size, "ACGT"), "ACGTN")
+  run("device dumps", device_dump(edit rng), List.filled_by(256, byte => u8(byte)))
+}
