@@ -36,15 +36,33 @@ pub type Collection {
   members: List<Member> = [],
   index: Index? = none,  // Only adding needs it, and it's several times the size of the reference.
 }
+  claim every member in @members { member.fits(@reference) }
+
+  // No member takes more room than it would if it were stored plainly.
+  claim every member in @members { member.stored_size() <= member.sequence().size }
+
+// The sequences that were added, by id. The claims below say that every read agrees with these.
+pub spec fn Collection.added(self) -> [[u8]] { @members.map(member => member.sequence()) }
 
 // Makes an empty collection, with its own copy of the reference.
-pub fn Collection.new(reference: [u8]) -> Collection { Collection { reference: copy reference } }
+pub fn Collection.new(reference: [u8]) -> Collection {
+  claim result.reference == reference and result.added().size == 0
+
+  Collection { reference: copy reference }
+}
 
 // The number of members. Their ids are 0..count().
-pub fn Collection.count(self) -> Size { @members.size }
+pub fn Collection.count(self) -> Size {
+  claim result == @added().size
+
+  @members.size
+}
 
 // Adds a member, and returns its id. If the reference has no search index yet, this builds one.
 pub fn Collection.add(edit self, sequence: [u8]) -> ignorable Size {
+  claim @added() == (old self).added() + [sequence] and result == (old self).count()
+  claim @reference == old @reference
+
   index = @index.take() else Index.new(@reference)
   @members.push(Member.new(@reference, index, sequence))
   @index = index
@@ -54,9 +72,19 @@ pub fn Collection.add(edit self, sequence: [u8]) -> ignorable Size {
 // Stores every member again, as if it had been added against the new reference. Ids don't change,
 // and only one member is unpacked at a time.
 pub fn Collection.switch_reference(edit self, reference: [u8]) {
+  claim @added() == (old self).added() and @reference == reference
+
   @drop_index()  // Otherwise there would be two at once.
   index = Index.new(reference)
-  for edit member in @members {
+  for id in 0..@members.size {
+    invariant @members.size == old @members.size
+    invariant every other in 0..@members.size {
+      @members[other].sequence() == (old @members)[other].sequence()
+        and @members[other].fits(if other < id { reference } else { @reference })
+        and @members[other].stored_size() <= @members[other].sequence().size
+    }
+
+    edit member = @members[id]
     member = Member.new(reference, index, member.slice(@reference, 0, member.length()))
   }
 
@@ -65,7 +93,11 @@ pub fn Collection.switch_reference(edit self, reference: [u8]) {
 }
 
 // Frees the search index, for when there's nothing more to add. A later `add` builds it again.
-pub fn Collection.drop_index(edit self) { @index = none }
+pub fn Collection.drop_index(edit self) {
+  claim @added() == (old self).added() and @reference == old @reference
+
+  @index = none
+}
 
 // The bytes of data that the collection holds: the reference, the members and the index, if any.
 pub fn Collection.total_size(self) -> Int {
@@ -73,13 +105,26 @@ pub fn Collection.total_size(self) -> Int {
 }
 
 // The number of bytes that a member reads back as.
-pub fn Collection.length(self, id: Int) -> Size fails Problem { @member(id).length() }
+pub fn Collection.length(self, id: Int) -> Size fails Problem {
+  claim if 0 <= id < @count() { succeeds and result == @added()[id].size } else { fails }
+
+  @member(id).length()
+}
 
 // Reads a whole member.
-pub fn Collection.read(self, id: Int) -> List<u8> fails Problem { @slice(id, 0, @length(id)) }
+pub fn Collection.read(self, id: Int) -> List<u8> fails Problem {
+  claim if 0 <= id < @count() { succeeds and result == @added()[id] } else { fails }
+  claim never panics
+
+  @slice(id, 0, @length(id))
+}
 
 // Reads one byte of a member.
 pub fn Collection.at(self, id: Int, position: Int) -> u8 fails Problem {
+  claim succeeds == (0 <= id < @count() and 0 <= position < @added()[id].size)
+  claim if succeeds { result == @added()[id][position] }
+  claim never panics
+
   member = @member(id)
   length = member.length()
   if not 0 <= position < length { fail :bad_position(BadPosition { position, length }) }
@@ -88,6 +133,10 @@ pub fn Collection.at(self, id: Int, position: Int) -> u8 fails Problem {
 
 // Reads a range of a member, without unpacking the rest.
 pub fn Collection.slice(self, id: Int, start: Int, end: Int) -> List<u8> fails Problem {
+  claim succeeds == (0 <= id < @count() and 0 <= start <= end <= @added()[id].size)
+  claim if succeeds { result == @added()[id][start..end] }
+  claim never panics
+
   member = @member(id)
   check_range(start, end, member.length())
   member.slice(@reference, start, end)
@@ -102,7 +151,11 @@ pub fn Collection.pieces(self, id: Int) -> List<Piece>? fails Problem {
 pub fn Collection.is_plain(self, id: Int) -> Bool fails Problem { @member(id) is :plain(_) }
 
 // The bytes that a member's data takes, in the form that it's stored in.
-pub fn Collection.stored_size(self, id: Int) -> Int fails Problem { @member(id).stored_size() }
+pub fn Collection.stored_size(self, id: Int) -> Int fails Problem {
+  claim if 0 <= id < @count() { succeeds and result <= @added()[id].size } else { fails }
+
+  @member(id).stored_size()
+}
 
 // Returns the ids, in order, of the members that copy this whole range of the reference within one
 // stretch. A member that's stored plainly copies nothing, and nobody copies an empty range.

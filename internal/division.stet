@@ -11,13 +11,64 @@ pub data Stretch { start: Size, end: Size }
 // Piece i ends at position ends[i] of the sequence, and its bytes begin at sources[i]. A source
 // counts through the reference and then on through the literals, so a piece needs no tag. A
 // Division has no copy of its reference, so each call has to be given the one it was made from.
-pub type Division { ends: Numbers, sources: Numbers, literals: List<u8> }
+pub type Division {
+  ends: Numbers,
+  sources: Numbers,
+  literals: List<u8>,
+  pub readonly sequence: ProofOnly<List<u8>>,
+}
+
+// Whether the pieces, read against this reference, spell out the sequence that was divided.
+pub spec fn Division.fits(self, reference: [u8]) -> Bool {
+  @fits_so_far(reference) and @length() == @sequence.size
+}
+
+spec fn Division.fits_so_far(self, reference: [u8]) -> Bool {
+  @sources.size() == @ends.size() and every piece in 0..@ends.size() {
+    piece_fits(
+      reference,
+      @literals,
+      @sequence,
+      @sources.at(piece),
+      @start_of(piece),
+      @ends.at(piece),
+    )
+  }
+}
+
+spec fn piece_fits(
+  reference: [u8],
+  literals: [u8],
+  sequence: [u8],
+  source: Int,
+  start: Int,
+  end: Int,
+) -> Bool {
+  0 <= start <= end <= sequence.size
+    and if source < reference.size {
+      appears_at(reference, sequence[start..end], source)
+    } else {
+      appears_at(literals, sequence[start..end], source - reference.size)
+    }
+}
 
 // Divides the sequence greedily, or returns none as soon as that takes more bytes than the budget.
 pub fn divide(reference: [u8], index: Index, sequence: [u8], budget: Size) -> Division? {
-  var division = Division { ends: Numbers.new(), sources: Numbers.new(), literals: [] }
+  claim if result is some(done) { done.fits(reference) and done.sequence == sequence }
+  claim if result is some(done) { done.stored_size() <= budget }
+
+  var division = Division {
+    ends: Numbers.new(),
+    sources: Numbers.new(),
+    literals: [],
+    sequence: proof_only(sequence),
+  }
+
   var at = 0
   while at < sequence.size {
+    invariant division.sequence == sequence and division.stored_size() <= budget
+    invariant division.fits_so_far(reference) and at == division.length() and at <= sequence.size
+
     rest = sequence[at..]
     if index.best_start(reference, rest) is some(start) {
       // Measuring the match here means that reading back doesn't depend on the search being right.
@@ -49,7 +100,9 @@ pub fn Division.stored_size(self) -> Int {
 pub fn Division.length(self) -> Size { @start_of(@ends.size()) }
 
 pub fn Division.at(self, reference: [u8], position: Size) -> u8 {
-  require position < @length()
+  proved require @fits(reference) and position < @length()
+  claim result == @sequence[position]
+  claim never panics
 
   piece = @piece_at(position)
   @bytes_of(reference, piece)[position - @start_of(piece)]
@@ -57,12 +110,18 @@ pub fn Division.at(self, reference: [u8], position: Size) -> u8 {
 
 // Reads only the pieces that the slice touches.
 pub fn Division.slice(self, reference: [u8], start: Size, end: Size) -> List<u8> {
-  require start <= end <= @length()
+  proved require @fits(reference) and start <= end <= @length()
+  claim result == @sequence[start..end]
+  claim never panics
 
   var out = List<u8>()
   out.reserve_exact(end - start)
   var piece = @piece_at(start)
   while start + out.size < end {
+    invariant start + out.size <= end and out == @sequence[start..start + out.size]
+    invariant start + out.size == end
+      or (piece < @ends.size() and @start_of(piece) <= start + out.size <= @ends.at(piece))
+
     at = start + out.size
     out.extend(@bytes_of(reference, piece)[at - @start_of(piece)..].first_items(end - at))
     piece += 1
@@ -72,6 +131,8 @@ pub fn Division.slice(self, reference: [u8], start: Size, end: Size) -> List<u8>
 }
 
 pub fn Division.pieces(self, reference: [u8]) -> List<Piece> {
+  proved require @fits(reference)
+
   List.filled_by(@ends.size(), piece => {
     start = @sources.at(piece)
     bytes = @bytes_of(reference, piece)
@@ -97,8 +158,14 @@ pub fn Division.has_stretch(self, starts_by: Size, reaches: Size) -> Bool {
 
 // The first piece that ends after the position, or the number of pieces if none does.
 fn Division.piece_at(self, position: Size) -> Size {
+  claim result <= @ends.size() and @start_of(result) <= position
+  claim result == @ends.size() or position < @ends.at(result)
+
   var low = 0, high: Int = @ends.size()
   while low < high {
+    invariant 0 <= low <= high <= @ends.size() and @start_of(low) <= position
+    invariant high == @ends.size() or position < @ends.at(high)
+
     middle = (low + high) / 2
     if @ends.at(middle) <= position { low = middle + 1 } else { high = middle }
   }
@@ -112,6 +179,9 @@ fn Division.start_of(self, piece: Int) -> Size {
 }
 
 fn Division.bytes_of(self, reference: [u8], piece: Int) -> [u8] {
+  proved require @fits(reference) and 0 <= piece < @ends.size()
+  claim result == @sequence[@start_of(piece)..@ends.at(piece)]
+
   source = @sources.at(piece)
   size = @ends.at(piece) - @start_of(piece)
   if source < reference.size {

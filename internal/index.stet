@@ -17,6 +17,8 @@ pub fn Index.stored_size(self) -> Int { @order.stored_size() }
 
 // Counts the bytes at the beginning of the text that the reference has nowhere.
 pub fn Index.count_absent(self, text: [u8]) -> Size {
+  claim result <= text.size
+
   text.find_where(byte => @has_byte[byte]) else text.size
 }
 

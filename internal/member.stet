@@ -6,7 +6,23 @@ import ./index { Index }
 
 pub type Member = plain(List<u8>) | divided(Division)
 
+// The sequence that the member was made from.
+pub spec fn Member.sequence(self) -> [u8] {
+  match self {
+    :plain(bytes) => bytes
+    :divided(division) => division.sequence
+  }
+}
+
+// Whether the member can be read against this reference.
+pub spec fn Member.fits(self, reference: [u8]) -> Bool {
+  if self is :divided(division) { division.fits(reference) }
+}
+
 pub fn Member.new(reference: [u8], index: Index, sequence: [u8]) -> Member {
+  claim result.fits(reference) and result.sequence() == sequence
+  claim result.stored_size() <= sequence.size
+
   division = divide(reference, index, sequence, budget: sequence.size)
   match take division {
     some(divided) => :divided(divided)
@@ -29,7 +45,8 @@ pub fn Member.stored_size(self) -> Int {
 }
 
 pub fn Member.at(self, reference: [u8], position: Size) -> u8 {
-  require position < @length()
+  proved require @fits(reference) and position < @length()
+  claim result == @sequence()[position]
 
   match self {
     :plain(bytes) => bytes[position]
@@ -38,7 +55,8 @@ pub fn Member.at(self, reference: [u8], position: Size) -> u8 {
 }
 
 pub fn Member.slice(self, reference: [u8], start: Size, end: Size) -> List<u8> {
-  require start <= end <= @length()
+  proved require @fits(reference) and start <= end <= @length()
+  claim result == @sequence()[start..end]
 
   match self {
     :plain(bytes) => copy bytes[start..end]
@@ -47,6 +65,8 @@ pub fn Member.slice(self, reference: [u8], start: Size, end: Size) -> List<u8> {
 }
 
 pub fn Member.pieces(self, reference: [u8]) -> List<Piece>? {
+  proved require @fits(reference)
+
   match self {
     :plain(_) => none
     :divided(division) => division.pieces(reference)
