@@ -160,6 +160,16 @@ pub fn Collection.stored_size(self, id: Int) -> Int fails Problem {
 // Returns the ids, in order, of the members that copy this whole range of the reference within one
 // stretch. A member that's stored plainly copies nothing, and nobody copies an empty range.
 pub fn Collection.members_copying(self, start: Int, end: Int) -> List<Size> fails Problem {
+  claim succeeds == (0 <= start <= end <= @reference.size)
+  claim if succeeds { is_id_list(result, @count()) }
+  claim if succeeds {
+    every id in 0..@count() {
+      result.has(id)
+        == (@pieces(id) is some(pieces)
+          and any piece in pieces { piece is :copied(s) and s.start <= start < end <= s.end })
+    }
+  }
+
   check_range(start, end, @reference.size)
   if start == end { return [] }
   @members_with_stretch(starts_by: start, reaches: end)
@@ -167,6 +177,17 @@ pub fn Collection.members_copying(self, start: Int, end: Int) -> List<Size> fail
 
 // The same, for the members that copy at least one position of the range.
 pub fn Collection.members_copying_any_of(self, start: Int, end: Int) -> List<Size> fails Problem {
+  claim succeeds == (0 <= start <= end <= @reference.size)
+  claim if succeeds { is_id_list(result, @count()) }
+  claim if succeeds {
+    every id in 0..@count() {
+      result.has(id)
+        == (@pieces(id) is some(pieces) and any piece in pieces {
+          piece is :copied(s) and start < end and s.start < end and start < s.end
+        })
+    }
+  }
+
   check_range(start, end, @reference.size)
   if start == end { return [] }
   @members_with_stretch(starts_by: end - 1, reaches: start + 1)
@@ -174,12 +195,22 @@ pub fn Collection.members_copying_any_of(self, start: Int, end: Int) -> List<Siz
 
 // This scans the members' pieces, since an index of them would take as much room again.
 fn Collection.members_with_stretch(self, starts_by: Size, reaches: Size) -> List<Size> {
+  claim is_id_list(result, @count())
+  claim every id, member in @members {
+    result.has(id) == (member is :divided(division) and division.has_stretch(starts_by, reaches))
+  }
+
   var ids = List<Size>()
   for id, member in @members {
     if member is :divided(division) and division.has_stretch(starts_by, reaches) { ids.push(id) }
   }
 
   ids
+}
+
+// Whether these are members' ids, in order and with no repeats.
+spec fn is_id_list(ids: [Int], count: Int) -> Bool {
+  (every id in ids { 0 <= id < count }) and every i in 1..ids.size { ids[i - 1] < ids[i] }
 }
 
 fn Collection.member(self, id: Int) -> read Member fails Problem {

@@ -17,6 +17,7 @@ pub type Division {
   literals: List<u8>,
   pub readonly sequence: ProofOnly<List<u8>>,
 }
+  claim @sources.size() == @ends.size()
 
 // Whether the pieces, read against this reference, spell out the sequence that was divided.
 pub spec fn Division.fits(self, reference: [u8]) -> Bool {
@@ -24,7 +25,7 @@ pub spec fn Division.fits(self, reference: [u8]) -> Bool {
 }
 
 spec fn Division.fits_so_far(self, reference: [u8]) -> Bool {
-  @sources.size() == @ends.size() and every piece in 0..@ends.size() {
+  every piece in 0..@ends.size() {
     piece_fits(
       reference,
       @literals,
@@ -132,6 +133,16 @@ pub fn Division.slice(self, reference: [u8], start: Size, end: Size) -> List<u8>
 
 pub fn Division.pieces(self, reference: [u8]) -> List<Piece> {
   proved require @fits(reference)
+  claim result.size == @ends.size()
+  claim every i, piece in result {
+    match piece {
+      :copied(stretch) => stretch.start == @sources.at(i)
+        and stretch.end == @source_end(i)
+        and stretch.start < reference.size
+        and stretch.end <= reference.size
+      :literals(_) => @sources.at(i) >= reference.size
+    }
+  }
 
   List.filled_by(@ends.size(), piece => {
     start = @sources.at(piece)
@@ -147,10 +158,12 @@ pub fn Division.pieces(self, reference: [u8]) -> List<Piece> {
 // Whether one copied stretch starts at or before one position and ends at or after another. The
 // first has to be inside the reference, which is what leaves out the literals.
 pub fn Division.has_stretch(self, starts_by: Size, reaches: Size) -> Bool {
-  for piece in 0..@sources.size() {
-    start = @sources.at(piece)
-    end = start + (@ends.at(piece) - @start_of(piece))
-    if start <= starts_by and end >= reaches { return true }
+  claim result == any piece in 0..@ends.size() {
+    @sources.at(piece) <= starts_by and @source_end(piece) >= reaches
+  }
+
+  for piece in 0..@ends.size() {
+    if @sources.at(piece) <= starts_by and @source_end(piece) >= reaches { return true }
   }
 
   false
@@ -176,6 +189,10 @@ fn Division.piece_at(self, position: Size) -> Size {
 // Where a piece starts in the sequence.
 fn Division.start_of(self, piece: Int) -> Size {
   if piece == 0 { 0 } else { @ends.at(piece - 1) }
+}
+
+fn Division.source_end(self, piece: Int) -> Int {
+  @sources.at(piece) + (@ends.at(piece) - @start_of(piece))
 }
 
 fn Division.bytes_of(self, reference: [u8], piece: Int) -> [u8] {
