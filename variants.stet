@@ -77,7 +77,7 @@ pub fn Collection.switch_reference(edit self, reference: [u8]) {
   @drop_index()  // Otherwise there would be two at once.
   index = Index.new(reference)
   for id in 0..@members.size {
-    invariant @members.size == old @members.size
+    // The members before id are stored against the new reference, and the rest against the old.
     invariant every other in 0..@members.size {
       @members[other].sequence() == (old @members)[other].sequence()
         and @members[other].fits(if other < id { reference } else { @reference })

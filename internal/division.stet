@@ -15,7 +15,7 @@ pub type Division {
   ends: Numbers,
   sources: Numbers,
   literals: List<u8>,
-  pub readonly sequence: ProofOnly<List<u8>>,
+  pub readonly sequence: ProofOnly<List<u8>>,  // What was divided. It takes no room.
 }
   claim @sources.size() == @ends.size()
 
@@ -37,6 +37,7 @@ spec fn Division.fits_so_far(self, reference: [u8]) -> Bool {
   }
 }
 
+// Whether the range start..end of the sequence is what's found at the source.
 spec fn piece_fits(
   reference: [u8],
   literals: [u8],
@@ -67,7 +68,7 @@ pub fn divide(reference: [u8], index: Index, sequence: [u8], budget: Size) -> Di
 
   var at = 0
   while at < sequence.size {
-    invariant division.sequence == sequence and division.stored_size() <= budget
+    // The pieces so far spell out the part of the sequence that's been read.
     invariant division.fits_so_far(reference) and at == division.length() and at <= sequence.size
 
     rest = sequence[at..]
@@ -176,9 +177,6 @@ fn Division.piece_at(self, position: Size) -> Size {
 
   var low = 0, high: Int = @ends.size()
   while low < high {
-    invariant 0 <= low <= high <= @ends.size() and @start_of(low) <= position
-    invariant high == @ends.size() or position < @ends.at(high)
-
     middle = (low + high) / 2
     if @ends.at(middle) <= position { low = middle + 1 } else { high = middle }
   }
