@@ -6,7 +6,7 @@
 pub module
 
 import ./internal/division
-import ./internal/index { Index }
+import ./internal/index { Index, Reference }
 import ./internal/member { Member }
 
 // A part of a member: either :copied(stretch), or :literals(bytes) that the reference has nowhere.
@@ -32,11 +32,13 @@ Problem is Shown {
 }
 
 pub type Collection {
-  pub readonly reference: List<u8>,
+  reference: Reference,
   members: List<Member> = [],
   index: Index? = none,  // Only adding needs it, and it's several times the size of the reference.
 }
-  claim every member in @members { member.fits(@reference) }
+  // A switch leaves nothing behind on the old reference.
+  claim every member in @members { member.is_against(@reference) }
+  claim if @index is some(index) { index.reference == @reference }
 
   // No member takes more room than it would if it were stored plainly.
   claim every member in @members { member.stored_size() <= member.sequence().size }
@@ -48,8 +50,10 @@ pub spec fn Collection.added(self) -> [[u8]] { @members.map(member => member.seq
 pub fn Collection.new(reference: [u8]) -> Collection {
   claim result.reference == reference and result.added().size == 0
 
-  Collection { reference: copy reference }
+  Collection { reference: Frozen.of(copy reference) }
 }
+
+pub fn Collection.reference(self) -> [u8] { @reference }
 
 // The number of members. Their ids are 0..count().
 pub fn Collection.count(self) -> Size {
@@ -64,7 +68,7 @@ pub fn Collection.add(edit self, sequence: [u8]) -> ignorable Size {
   claim @reference == old @reference
 
   index = @index.take() else Index.new(@reference)
-  @members.push(Member.new(@reference, index, sequence))
+  @members.push(Member.new(index, sequence))
   @index = index
   @members.size - 1
 }
@@ -75,20 +79,9 @@ pub fn Collection.switch_reference(edit self, reference: [u8]) {
   claim @added() == (old self).added() and @reference == reference
 
   @drop_index()  // Otherwise there would be two at once.
-  index = Index.new(reference)
-  for id in 0..@members.size {
-    // The members before id are stored against the new reference, and the rest against the old.
-    invariant every other in 0..@members.size {
-      @members[other].sequence() == (old @members)[other].sequence()
-        and @members[other].fits(if other < id { reference } else { @reference })
-        and @members[other].stored_size() <= @members[other].sequence().size
-    }
-
-    edit member = @members[id]
-    member = Member.new(reference, index, member.slice(@reference, 0, member.length()))
-  }
-
-  @reference = copy reference
+  index = Index.new(Frozen.of(copy reference))
+  for edit member in @members { member = Member.new(index, member.slice(0, member.length())) }
+  @reference = index.reference
   @index = index
 }
 
@@ -128,7 +121,7 @@ pub fn Collection.at(self, id: Int, position: Int) -> u8 fails Problem {
   member = @member(id)
   length = member.length()
   if not 0 <= position < length { fail :bad_position(BadPosition { position, length }) }
-  member.at(@reference, position)
+  member.at(position)
 }
 
 // Reads a range of a member, without unpacking the rest.
@@ -139,13 +132,11 @@ pub fn Collection.slice(self, id: Int, start: Int, end: Int) -> List<u8> fails P
 
   member = @member(id)
   check_range(start, end, member.length())
-  member.slice(@reference, start, end)
+  member.slice(start, end)
 }
 
 // Returns the pieces that a member is stored as, in order, or none if it's stored plainly.
-pub fn Collection.pieces(self, id: Int) -> List<Piece>? fails Problem {
-  @member(id).pieces(@reference)
-}
+pub fn Collection.pieces(self, id: Int) -> List<Piece>? fails Problem { @member(id).pieces() }
 
 // Whether a member is stored as its own bytes, which it is if its pieces would take more room.
 pub fn Collection.is_plain(self, id: Int) -> Bool fails Problem { @member(id) is :plain(_) }

@@ -163,7 +163,7 @@ test "a switch of reference can make a plain member divided, and a divided one p
   expect not collection.is_plain(lower) and collection.is_plain(upper)
 
   collection.switch_reference(collection.read(upper))
-  expect collection.reference == "THE QUICK BROWN".bytes
+  expect collection.reference() == "THE QUICK BROWN".bytes
   expect collection.is_plain(lower) and collection.pieces(upper) == [copied(0, 15)]
   expect collection.read(lower) == "the quick brown".bytes
   expect collection.members_copying(0, 15) == [upper]
@@ -175,7 +175,7 @@ test "members outlast a switch to an empty reference and back" {
   collection.switch_reference("")
   expect collection.is_plain(id) and collection.read(id) == pangram.bytes
   collection.switch_reference(pangram)
-  collection.switch_reference(collection.reference)
+  collection.switch_reference(copy collection.reference())
   expect collection.pieces(id) == [copied(0, 43)]
 }
 
@@ -214,7 +214,7 @@ test "after any steps, it's as if each member had been added against the referen
       :drop_index => collection.drop_index()
     }
 
-    expect collection.reference == reference and collection.count() == sequences.size
+    expect collection.reference() == reference and collection.count() == sequences.size
     for id, sequence in sequences { expect_member(collection, id, reference, sequence) }
   }
 

@@ -1,6 +1,6 @@
 // A sequence that's divided into stretches copied from a reference, and runs of literals.
 
-import ./index { Index }
+import ./index { Index, Reference }
 import ./numbers { Numbers }
 
 pub type Piece = copied(Stretch) | literals(List<u8>)
@@ -9,81 +9,52 @@ pub type Piece = copied(Stretch) | literals(List<u8>)
 pub data Stretch { start: Size, end: Size }
 
 // Piece i ends at position ends[i] of the sequence, and its bytes begin at sources[i]. A source
-// counts through the reference and then on through the literals, so a piece needs no tag. A
-// Division has no copy of its reference, so each call has to be given the one it was made from.
+// counts through the reference and then on through the literals, so a piece needs no tag.
 pub type Division {
-  ends: Numbers,
-  sources: Numbers,
-  literals: List<u8>,
-  pub readonly sequence: ProofOnly<List<u8>>,  // What was divided. It takes no room.
+  pub readonly reference: Reference,
+  ends: Numbers = Numbers.new(),
+  sources: Numbers = Numbers.new(),
+  literals: List<u8> = [],
+  pub readonly sequence: ProofOnly<List<u8>> = proof_only([]),  // This takes no room.
 }
-  claim @sources.size() == @ends.size()
+  // The pieces spell out the sequence that was divided.
+  claim @sources.size() == @ends.size() and @length() == @sequence.size
+  claim every piece in 0..@ends.size() { @spells(piece) }
 
-// Whether the pieces, read against this reference, spell out the sequence that was divided.
-pub spec fn Division.fits(self, reference: [u8]) -> Bool {
-  @fits_so_far(reference) and @length() == @sequence.size
-}
+// Whether a piece's part of the sequence is what's found at its source.
+spec fn Division.spells(self, piece: Int) -> Bool {
+  require 0 <= piece < @ends.size() == @sources.size()
 
-spec fn Division.fits_so_far(self, reference: [u8]) -> Bool {
-  every piece in 0..@ends.size() {
-    piece_fits(
-      reference,
-      @literals,
-      @sequence,
-      @sources.at(piece),
-      @start_of(piece),
-      @ends.at(piece),
-    )
-  }
-}
-
-// Whether the range start..end of the sequence is what's found at the source.
-spec fn piece_fits(
-  reference: [u8],
-  literals: [u8],
-  sequence: [u8],
-  source: Int,
-  start: Int,
-  end: Int,
-) -> Bool {
-  0 <= start <= end <= sequence.size
-    and if source < reference.size {
-      appears_at(reference, sequence[start..end], source)
+  (source, start, end) = (@sources.at(piece), @start_of(piece), @ends.at(piece))
+  start <= end <= @sequence.size
+    and if source < @reference.size {
+      appears_at(@reference, @sequence[start..end], source)
     } else {
-      appears_at(literals, sequence[start..end], source - reference.size)
+      appears_at(@literals, @sequence[start..end], source - @reference.size)
     }
 }
 
 // Divides the sequence greedily, or returns none as soon as that takes more bytes than the budget.
-pub fn divide(reference: [u8], index: Index, sequence: [u8], budget: Size) -> Division? {
-  claim if result is some(done) { done.fits(reference) and done.sequence == sequence }
-  claim if result is some(done) { done.stored_size() <= budget }
-
-  var division = Division {
-    ends: Numbers.new(),
-    sources: Numbers.new(),
-    literals: [],
-    sequence: proof_only(sequence),
+pub fn divide(index: Index, sequence: [u8], budget: Size) -> Division? {
+  claim if result is some(done) {
+    done.reference == index.reference and done.sequence == sequence
   }
 
-  var at = 0
-  while at < sequence.size {
-    // The pieces so far spell out the part of the sequence that's been read.
-    invariant division.fits_so_far(reference) and at == division.length() and at <= sequence.size
+  claim if result is some(done) { done.stored_size() <= budget }
 
-    rest = sequence[at..]
-    if index.best_start(reference, rest) is some(start) {
+  var division = Division { reference: index.reference }
+  while division.length() < sequence.size {
+    invariant division.sequence.is_prefix_of(sequence) and division.reference == index.reference
+    invariant division.stored_size() <= budget
+
+    rest = sequence[division.length()..]
+    if index.best_start(rest) is some(start) {
       // Measuring the match here means that reading back doesn't depend on the search being right.
-      at += reference[start..].common_prefix(rest).size
-      division.sources.push(start)
+      division.push_copy(start, index.reference[start..].common_prefix(rest).size)
     } else {
-      size = 1 + index.count_absent(rest[1..])
-      division.sources.push(reference.size + division.literals.size)
-      division.literals.extend(rest[..size])
-      at += size
+      division.push_literals(rest[..1 + index.count_absent(rest[1..])])
     }
 
-    division.ends.push(at)
     if division.stored_size() > budget { return none }
   }
 
@@ -91,6 +62,24 @@ pub fn divide(reference: [u8], index: Index, sequence: [u8], budget: Size) -> Di
   division.sources.shrink_to_fit()
   division.literals.shrink_to_fit()
   division
+}
+
+fn Division.push_copy(edit self, start: Size, size: Size) {
+  require start + size <= @reference.size
+  claim @sequence == old @sequence + @reference[start..start + size]
+
+  @ends.push(@length() + size)
+  @sources.push(start)
+  @sequence = proof_only(@sequence + @reference[start..start + size])
+}
+
+fn Division.push_literals(edit self, bytes: [u8]) {
+  claim @sequence == old @sequence + bytes
+
+  @ends.push(@length() + bytes.size)
+  @sources.push(@reference.size + @literals.size)
+  @literals.extend(bytes)
+  @sequence = proof_only(@sequence + bytes)
 }
 
 // The bytes that it holds.
@@ -101,18 +90,18 @@ pub fn Division.stored_size(self) -> Int {
 // The number of bytes in the sequence.
 pub fn Division.length(self) -> Size { @start_of(@ends.size()) }
 
-pub fn Division.at(self, reference: [u8], position: Size) -> u8 {
-  proved require @fits(reference) and position < @length()
+pub fn Division.at(self, position: Size) -> u8 {
+  proved require position < @length()
   claim result == @sequence[position]
   claim never panics
 
   piece = @piece_at(position)
-  @bytes_of(reference, piece)[position - @start_of(piece)]
+  @bytes_of(piece)[position - @start_of(piece)]
 }
 
 // Reads only the pieces that the slice touches.
-pub fn Division.slice(self, reference: [u8], start: Size, end: Size) -> List<u8> {
-  proved require @fits(reference) and start <= end <= @length()
+pub fn Division.slice(self, start: Size, end: Size) -> List<u8> {
+  proved require start <= end <= @length()
   claim result == @sequence[start..end]
   claim never panics
 
@@ -125,30 +114,29 @@ pub fn Division.slice(self, reference: [u8], start: Size, end: Size) -> List<u8>
       or (piece < @ends.size() and @start_of(piece) <= start + out.size <= @ends.at(piece))
 
     at = start + out.size
-    out.extend(@bytes_of(reference, piece)[at - @start_of(piece)..].first_items(end - at))
+    out.extend(@bytes_of(piece)[at - @start_of(piece)..].first_items(end - at))
     piece += 1
   }
 
   out
 }
 
-pub fn Division.pieces(self, reference: [u8]) -> List<Piece> {
-  proved require @fits(reference)
+pub fn Division.pieces(self) -> List<Piece> {
   claim result.size == @ends.size()
   claim every i, piece in result {
     match piece {
       :copied(stretch) => stretch.start == @sources.at(i)
         and stretch.end == @source_end(i)
-        and stretch.start < reference.size
-        and stretch.end <= reference.size
-      :literals(_) => @sources.at(i) >= reference.size
+        and stretch.start < @reference.size
+        and stretch.end <= @reference.size
+      :literals(_) => @sources.at(i) >= @reference.size
     }
   }
 
   List.filled_by(@ends.size(), piece => {
     start = @sources.at(piece)
-    bytes = @bytes_of(reference, piece)
-    if start < reference.size {
+    bytes = @bytes_of(piece)
+    if start < @reference.size {
       Piece.copied(Stretch { start, end: start + bytes.size })
     } else {
       Piece.literals(copy bytes)
@@ -193,15 +181,15 @@ fn Division.source_end(self, piece: Int) -> Int {
   @sources.at(piece) + (@ends.at(piece) - @start_of(piece))
 }
 
-fn Division.bytes_of(self, reference: [u8], piece: Int) -> [u8] {
-  proved require @fits(reference) and 0 <= piece < @ends.size()
+fn Division.bytes_of(self, piece: Int) -> [u8] {
+  proved require 0 <= piece < @ends.size()
   claim result == @sequence[@start_of(piece)..@ends.at(piece)]
 
   source = @sources.at(piece)
   size = @ends.at(piece) - @start_of(piece)
-  if source < reference.size {
-    reference[source..source + size]
+  if source < @reference.size {
+    @reference[source..source + size]
   } else {
-    @literals[source - reference.size..source - reference.size + size]
+    @literals[source - @reference.size..source - @reference.size + size]
   }
 }

@@ -2,12 +2,14 @@ import random
 import ./model
 import ./samples { all_words, mutated, repetitive }
 
+fn index_of(reference: [u8]) -> Index { Index.new(Frozen.of(copy reference)) }
+
 fn divided(reference: [u8], sequence: [u8]) -> Division {
-  divide(reference, Index.new(reference), sequence, Size.largest()) else panic("there's no budget")
+  divide(index_of(reference), sequence, Size.largest()) else panic("there's no budget")
 }
 
 fn described(reference: Str, sequence: Str) -> Text {
-  words = divided(reference, sequence).pieces(reference).map(piece => match piece {
+  words = divided(reference, sequence).pieces().map(piece => match piece {
     :copied(stretch) => "{stretch.start}..{stretch.end}"
     :literals(run) => run.utf8_lossy()
   })
@@ -30,7 +32,7 @@ test described {
 fn expect_as_model(reference: [u8], sequence: [u8]) {
   division = divided(reference, sequence)
   pieces = model.greedy_pieces(reference, sequence)
-  expect division.pieces(reference) == pieces
+  expect division.pieces() == pieces
   expect division.stored_size() == model.divided_size(reference, pieces)
 }
 
@@ -52,9 +54,9 @@ test "a variant of a repetitive reference is divided as the model says" (seed: u
 }
 
 test "a division may use all of its budget, and no more" {
-  index = Index.new("abcdef")
-  expect divide("abcdef", index, "abXYef", 8) is not none
-  expect divide("abcdef", index, "abXYef", 7) is none
+  index = index_of("abcdef")
+  expect divide(index, "abXYef", 8) is not none
+  expect divide(index, "abXYef", 7) is none
 }
 
 test "every position and every slice reads back" {
@@ -63,13 +65,13 @@ test "every position and every slice reads back" {
   division = divided(reference, sequence)
   expect division.length() == sequence.size
   for start in 0..=sequence.size {
-    if start < sequence.size { expect division.at(reference, start) == sequence[start] }
+    if start < sequence.size { expect division.at(start) == sequence[start] }
     for end in start..=sequence.size {
-      expect division.slice(reference, start, end) == sequence.bytes[start..end]
+      expect division.slice(start, end) == sequence.bytes[start..end]
     }
   }
 }
 
 test "any bytes read back" (reference: List<u8>, sequence: List<u8>) {
-  expect divided(reference, sequence).slice(reference, 0, sequence.size) == sequence
+  expect divided(reference, sequence).slice(0, sequence.size) == sequence
 }

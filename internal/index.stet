@@ -3,14 +3,18 @@
 import ./minima { Minima }
 import ./suffixes
 
-// Holds the starts of a reference's suffixes, in sorted order. It has no copy of the reference, so
-// each search has to be given the one that the index was made from.
-pub type Index { order: Minima, has_byte: [Bool; 256] }
+// The bytes of a reference, which its index and all that's divided against it share.
+pub type Reference = Frozen<List<u8>>
 
-pub fn Index.new(reference: [u8]) -> Index {
+// The order has the starts of the reference's suffixes, as those sort.
+pub type Index { pub readonly reference: Reference, order: Minima, has_byte: [Bool; 256] }
+
+pub fn Index.new(reference: Reference) -> Index {
+  claim result.reference == reference
+
   var has_byte = [false; 256]
   for byte in reference { has_byte[byte] = true }
-  Index { order: Minima.new(suffixes.sorted(reference)), has_byte }
+  Index { reference, order: Minima.new(suffixes.sorted(reference)), has_byte }
 }
 
 pub fn Index.stored_size(self) -> Int { @order.stored_size() }
@@ -24,13 +28,13 @@ pub fn Index.count_absent(self, text: [u8]) -> Size {
 
 // Returns the start of the longest match for the beginning of the text, and the earliest on a tie.
 // Returns none if not even one byte matches.
-pub fn Index.best_start(self, reference: [u8], text: [u8]) -> Size? {
+pub fn Index.best_start(self, text: [u8]) -> Size? {
   // Find the two ranks that the text sorts between, and how many bytes it shares with each. Every
   // suffix between two ranks shares at least the lesser of those, so they aren't compared again.
-  var below = -1, above: Int = reference.size, shared_below = 0, shared_above = 0
+  var below = -1, above: Int = @reference.size, shared_below = 0, shared_above = 0
   while above - below > 1 {
     middle = (below + above) / 2
-    suffix = @suffix(reference, middle)
+    suffix = @suffix(middle)
     known = min(shared_below, shared_above)
     shared = known + suffix[known..].common_prefix(text[known..]).size
     if shared < text.size and (shared == suffix.size or suffix[shared] < text[shared]) {
@@ -47,22 +51,20 @@ pub fn Index.best_start(self, reference: [u8], text: [u8]) -> Size? {
   first = if shared_below < longest.size {
     above
   } else {
-    below - count_leading(below, n => @suffix(reference, below - 1 - n).starts_with(longest))
+    below - count_leading(below, n => @suffix(below - 1 - n).starts_with(longest))
   }
 
   last = if shared_above < longest.size {
     below
   } else {
-    after = reference.size - 1 - above
-    above + count_leading(after, n => @suffix(reference, above + 1 + n).starts_with(longest))
+    after = @reference.size - 1 - above
+    above + count_leading(after, n => @suffix(above + 1 + n).starts_with(longest))
   }
 
   @order.least(first, last + 1)
 }
 
-inline fn Index.suffix(self, reference: [u8], rank: Int) -> [u8] {
-  reference[@order.numbers().at(rank)..]
-}
+inline fn Index.suffix(self, rank: Int) -> [u8] { @reference[@order.numbers().at(rank)..] }
 
 // Counts the numbers in 0..limit that pass, given that those come before all that don't. The count
 // is usually 0 or small, so this doubles its stride from the start before it bisects.

@@ -12,9 +12,9 @@ fn best_start_by_scan(reference: [u8], text: [u8]) -> Size? {
   best
 }
 
-fn best_start_in(reference: Str, text: Str) -> Size? {
-  Index.new(reference).best_start(reference, text)
-}
+fn index_of(reference: [u8]) -> Index { Index.new(Frozen.of(copy reference)) }
+
+fn best_start_in(reference: Str, text: Str) -> Size? { index_of(reference).best_start(text) }
 
 test best_start_in {
   "ab abc abcd", "abcde" => 7
@@ -29,25 +29,25 @@ test best_start_in {
 test "it agrees with a scan on every pair of short words" {
   texts = all_words("abc", 4)
   for reference in all_words("ab", 7) + all_words("abc", 4) {
-    index = Index.new(reference)
+    index = index_of(reference)
     for text in texts {
-      expect index.best_start(reference, text) == best_start_by_scan(reference, text)
+      expect index.best_start(text) == best_start_by_scan(reference, text)
     }
   }
 }
 
 test "it agrees with a scan on any bytes" (reference: List<u8>, text: List<u8>) {
-  expect Index.new(reference).best_start(reference, text) == best_start_by_scan(reference, text)
+  expect index_of(reference).best_start(text) == best_start_by_scan(reference, text)
 }
 
 test "it agrees with a scan where hundreds of matches tie" (seed: u32) {
   var rng = random.new(seed)
   alphabet = [u8(0), 'a', 'c', 255]
   reference = repetitive(edit rng, 1500, alphabet)
-  index = Index.new(reference)
+  index = index_of(reference)
   for _ in 0..30 {
     copied = reference[rng.below(reference.size)..].first_items(rng.below(1 << rng.below(8)))
     text = concat([copied, repetitive(edit rng, rng.below(3), alphabet)])
-    expect index.best_start(reference, text) == best_start_by_scan(reference, text)
+    expect index.best_start(text) == best_start_by_scan(reference, text)
   }
 }

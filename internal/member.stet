@@ -1,8 +1,7 @@
-// One sequence of a collection, in whichever form is smaller. Each call has to be given the
-// reference that the member was made from.
+// One sequence of a collection, in whichever form is smaller.
 
 import ./division { Division, Piece, divide }
-import ./index { Index }
+import ./index { Index, Reference }
 
 pub type Member = plain(List<u8>) | divided(Division)
 
@@ -14,16 +13,16 @@ pub spec fn Member.sequence(self) -> [u8] {
   }
 }
 
-// Whether the member can be read against this reference.
-pub spec fn Member.fits(self, reference: [u8]) -> Bool {
-  if self is :divided(division) { division.fits(reference) }
+// Whether all that the member copies, if anything, is from this reference.
+pub spec fn Member.is_against(self, reference: Reference) -> Bool {
+  if self is :divided(division) { division.reference == reference }
 }
 
-pub fn Member.new(reference: [u8], index: Index, sequence: [u8]) -> Member {
-  claim result.fits(reference) and result.sequence() == sequence
+pub fn Member.new(index: Index, sequence: [u8]) -> Member {
+  claim result.is_against(index.reference) and result.sequence() == sequence
   claim result.stored_size() <= sequence.size
 
-  division = divide(reference, index, sequence, budget: sequence.size)
+  division = divide(index, sequence, budget: sequence.size)
   match take division {
     some(divided) => :divided(divided)
     none => :plain(copy sequence)
@@ -44,31 +43,29 @@ pub fn Member.stored_size(self) -> Int {
   }
 }
 
-pub fn Member.at(self, reference: [u8], position: Size) -> u8 {
-  proved require @fits(reference) and position < @length()
+pub fn Member.at(self, position: Size) -> u8 {
+  proved require position < @length()
   claim result == @sequence()[position]
 
   match self {
     :plain(bytes) => bytes[position]
-    :divided(division) => division.at(reference, position)
+    :divided(division) => division.at(position)
   }
 }
 
-pub fn Member.slice(self, reference: [u8], start: Size, end: Size) -> List<u8> {
-  proved require @fits(reference) and start <= end <= @length()
+pub fn Member.slice(self, start: Size, end: Size) -> List<u8> {
+  proved require start <= end <= @length()
   claim result == @sequence()[start..end]
 
   match self {
     :plain(bytes) => copy bytes[start..end]
-    :divided(division) => division.slice(reference, start, end)
+    :divided(division) => division.slice(start, end)
   }
 }
 
-pub fn Member.pieces(self, reference: [u8]) -> List<Piece>? {
-  proved require @fits(reference)
-
+pub fn Member.pieces(self) -> List<Piece>? {
   match self {
     :plain(_) => none
-    :divided(division) => division.pieces(reference)
+    :divided(division) => division.pieces()
   }
 }
