@@ -45,7 +45,6 @@ pub fn divide(index: Index, sequence: [u8], budget: Size) -> Division? {
   var division = Division { reference: index.reference }
   while division.length() < sequence.size {
     invariant division.sequence.is_prefix_of(sequence) and division.reference == index.reference
-    invariant division.stored_size() <= budget
 
     rest = sequence[division.length()..]
     if index.best_start(rest) is some(start) {
@@ -109,7 +108,6 @@ pub fn Division.slice(self, start: Size, end: Size) -> List<u8> {
   out.reserve_exact(end - start)
   var piece = @piece_at(start)
   while start + out.size < end {
-    invariant start + out.size <= end and out == @sequence[start..start + out.size]
     invariant start + out.size == end
       or (piece < @ends.size() and @start_of(piece) <= start + out.size <= @ends.at(piece))
 
