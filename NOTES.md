@@ -13,3 +13,8 @@
 4. A member is stored plainly exactly when that's smaller, so it never takes more room than its own items.
 5. When I ask who copies a range of the reference, I'm told every member that does, and no other.
 6. A bad id, position or range is refused, and never answered with other items.
+
+## Other rules
+- Nobody copies an empty range, so both calls return no members for one.
+- An empty member is allowed, and is divided into no pieces. An empty reference is allowed, and every other member is then stored plainly.
+- Adding the same sequence twice makes two members. A member can't be removed or changed.

@@ -1,2 +1,60 @@
 # variants
-A collection of similar sequences of bytes, each kept as copies from one reference plus literals.
+A collection of similar sequences of bytes, such as device dumps or gene variants. Each member is kept as copies from one reference plus literals, so thousands of them take little more room than one, and any slice can be read without unpacking the rest.
+
+Add it to your project with `stet add PATH/TO/THIS/FOLDER local/variants`, and then:
+
+```stet
+import local/variants { Collection }
+
+fn main() {
+  var lines = Collection.new("the quick brown fox jumps over the lazy dog")
+  id = lines.add("the quick RED fox jumps")  // Stored as copy 0..10, "RED" and copy 15..25.
+
+  Console.print(lines.slice(id, 10, 17).utf8_lossy())  // RED fox
+  Console.print("{lines.members_copying(4, 9)}")  // [0], since that member copies "quick".
+
+  lines.switch_reference("a quick RED fox")
+  Console.print(lines.read(id).utf8_lossy())  // the quick RED fox jumps
+}
+```
+
+demo/main.stet is a longer example, which prints each member's pieces.
+
+## Calls
+Ids and positions count from 0, and a range includes its start but not its end. A bad id, position or range fails with a `Problem`.
+
+| Call | What it does |
+|-|-|
+| `Collection.new(reference)` | Makes an empty collection. |
+| `reference()` | Returns the current reference. |
+| `add(sequence)` | Adds a member, and returns its id. |
+| `read(id)`, `slice(id, start, end)`, `at(id, position)` | Read a whole member, a range of it, or one byte. |
+| `count()`, `length(id)` | Count the members, or one member's bytes. |
+| `members_copying(start, end)` | Lists the members that copy that whole range of the reference within one stretch. |
+| `members_copying_any_of(start, end)` | Lists the members that copy at least one position of it. |
+| `switch_reference(reference)` | Stores every member again, against another reference. |
+| `pieces(id)`, `is_plain(id)` | Say how a member is stored. A plain member has no pieces. |
+| `stored_size(id)`, `total_size()` | Count the bytes of data that a member or the collection holds. |
+| `drop_index()` | Frees the search index. A later `add` builds it again. |
+
+The two `members_copying` calls are about how members are stored, and aren't a search of their contents. A plain member copies nothing, and a stretch that the reference has twice is copied from the earlier place.
+
+## Room and time
+A piece is one copied stretch or one run of literals. It takes two numbers, of 1, 2, 4 or 8 bytes each, whichever holds the member's largest, and each literal takes a byte. A member is stored plainly if its length is less than that total. Either form also has 100 to 150 bytes of bookkeeping, which the sizes leave out.
+
+The first `add` builds a search index, in linear time. It's a little over four times the size of a reference of 64 KiB to 4 GiB, and building it briefly takes about twice that. Reading never needs it. A slice takes a binary search of the member's pieces, and asking who copies a range scans all the members' pieces. A collection lives in memory, and isn't saved.
+
+test/full_size.stet stores 2,000 genomes of 1 MB, with 100 changes each. Those 2 GB take 3.4 MB, or 7.7 MB with the index. On one core, adding them all or switching their reference took about 0.4 s, reading 100 bytes took under 0.1 µs, and asking who copies a range took 0.6 ms.
+
+## What's proved
+- A whole member, a slice or a position reads back exactly as it was added, whatever is added later and however often the reference is switched. Those reads never panic, and are refused exactly when the id, position or range is bad.
+- No member's stored size is more than its length.
+- The two `members_copying` calls list exactly the members whose `pieces` have such a stretch, in order and once each.
+
+## What's only tested
+The first two are compared with a slow, obvious model, on short words and on generated sequences, additions and switches.
+- In a member's `pieces`, each stretch is the longest match and the earliest on a tie, and literals are only bytes that the reference doesn't have.
+- A member is stored plainly only if that's smaller, and its stored size is counted as described above.
+- `add` and `switch_reference` finish without a panic. The index checks its own bounds as it runs.
+
+No test has a reference of over 4 GiB. The wider sort that one would get is tested on short texts.
