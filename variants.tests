@@ -96,6 +96,27 @@ test "members from near to far are stored as the model says" (seed: u32) {
   }
 }
 
+test "members are stored as the model says, around where positions get wider" {
+  size = each(255, 256, 257, 65_535, 65_536, 65_537, 70_000)
+  var rng = random.new(size)
+
+  // Only the last two places have an x or a y, so some sources are as large as they can be.
+  reference = concat([repetitive(edit rng, size - 2, "acgt"), "xy"])
+  tail = reference.last_items(200)
+  sequences = [
+    copy reference,
+    concat([mutated(edit rng, reference, 3, "acgtn"), "nyn"]),
+    concat([mutated(edit rng, tail, 3, "acgt"), "y", tail[..9]]),
+    concat([tail.last_items(6), "n"]),  // Whether it's plain depends on how wide a source is.
+  ]
+
+  var collection = Collection.new(reference)
+  for sequence in sequences {
+    id = collection.add(sequence)
+    expect_member(collection, id, reference, sequence)
+  }
+}
+
 test "it says who copies all of a range, and who copies any of it" {
   var collection = Collection.new(pangram)
   whole = collection.add(pangram)
@@ -221,11 +242,29 @@ test "after any steps, it's as if each member had been added against the referen
   expect_copiers(collection, reference, sequences)
 }
 
+fn index_size(reference_size: Size) -> Int {
+  var collection = Collection.new(List.filled(reference_size, u8(0)))
+  collection.add("")
+  collection.total_size() - reference_size
+}
+
+// The index has a number for each position, one for each whole 16 of those, and so on. Each level
+// is as wide as its own largest number needs.
+test "the total counts all of the index, and no more" {
+  expect index_size(0) == 0
+  expect index_size(15) == 15
+  expect index_size(16) == 16 + 1
+  expect index_size(256) == 256 + 16 + 1
+  expect index_size(257) == 2 * 257 + 16 + 1
+  expect index_size(65_536) == 2 * (65_536 + 4096 + 256 + 16) + 1
+  expect index_size(70_000) == 4 * (70_000 + 4375 + 273 + 17) + 2
+}
+
 test "without its index, a collection holds just the reference and its members' pieces" {
   var collection = Collection.new(pangram)
   expect collection.total_size() == 43
   id = collection.add("the quick RED fox jumps")
-  expect collection.total_size() > 2 * 43 + 9
+  expect collection.total_size() == 43 + 9 + (43 + 2)
 
   collection.drop_index()
   expect collection.total_size() == 43 + 9

@@ -1,5 +1,5 @@
-// Stores thousands of near-identical sequences, checks what they read back as and how much room
-// they take, and prints how long each job took.
+// Stores thousands of near-identical sequences, checks what they read back as, how they're divided
+// and how much room they take, and prints how long each job took.
 import random
 import variants { Collection }
 
@@ -52,6 +52,31 @@ fn check(holds: Bool, rule: Str) {
   if not holds { panic("broken: {rule}") }
 }
 
+// Checks a member's pieces by searching the reference itself, with no index.
+fn check_pieces(collection: Collection, id: Int, sequence: [u8]) {
+  reference = collection.reference()
+  var rest = sequence
+  for piece in collection.pieces(id) else panic("a near member is stored plainly") {
+    bytes = match piece {
+      :copied(stretch) => reference[stretch.start..stretch.end]
+      :literals(run) => run[..]
+    }
+
+    check(not bytes.is_empty() and rest.starts_with(bytes), "the pieces spell out the member")
+    if piece is :copied(stretch) {
+      check(reference.find_bytes(bytes) == stretch.start, "a stretch is the earliest match")
+      is_longest = bytes.size == rest.size or not reference.contains(rest[..bytes.size + 1])
+      check(is_longest, "a stretch is the longest match")
+    } else {
+      check(bytes.all(byte => not reference.has(byte)), "the reference has no literal")
+    }
+
+    rest = rest[bytes.size..]
+  }
+
+  check(rest.is_empty(), "the pieces spell out all of the member")
+}
+
 fn check_members(collection: Collection, original: [u8], alphabet: [u8]) {
   var rng = random.new(0)
   for id in 0..member_count {
@@ -61,6 +86,7 @@ fn check_members(collection: Collection, original: [u8], alphabet: [u8]) {
     check(collection.read(id) == expected, "a member reads back")
     check(collection.slice(id, start, end) == expected[start..end], "a slice reads back")
     check(collection.stored_size(id) < expected.size / 100, "a member takes under 1% of its length")
+    if id % 500 == 1 { check_pieces(collection, id, expected) }
   }
 }
 
@@ -75,6 +101,10 @@ fn run(title: Str, original: [u8], alphabet: [u8]) {
   collection.drop_index()
   Console.print("  room: {collection.total_size()} bytes, or {with_index} with the index")
   check_members(collection, original, alphabet)
+
+  // README.md says that the index is a little over four times the size of such a reference.
+  index_size = with_index - collection.total_size()
+  check(4 * reference_size < index_size <= 4 * reference_size * 16 / 15, "the index's size")
 
   timed("read a million slices of {slice_size} bytes", () => {
     for _ in 0..1_000_000 {
