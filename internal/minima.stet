@@ -6,12 +6,44 @@ const group_size = 16
 
 // The first level is the list. Each later one has the least of each whole group in the one before.
 pub type Minima { levels: List<Numbers> } where levels.size > 0
+  claim every level in 1..@levels.size {
+    sums_up(@levels[level].values(), @levels[level - 1].values())
+  }
+  claim @levels[@levels.size - 1].size() < group_size
+
+spec fn sums_up(level: [Int], below: [Int]) -> Bool {
+  level.size == below.size / group_size and every group, least in level {
+    least == least_in(below, group * group_size, (group + 1) * group_size)
+  }
+}
+
+// The least number in a range, or the largest size if the range is empty.
+spec fn least_in(numbers: [Int], start: Int, end: Int) -> Int {
+  require 0 <= start and end <= numbers.size
+  decreases end - start
+  claim result <= Size.largest() and every index in start..end { result <= numbers[index] }
+  claim result == Size.largest() or any index in start..end { result == numbers[index] }
+
+  if end <= start { return Size.largest() }
+  min(least_in(numbers, start, end - 1), numbers[end - 1])
+}
 
 pub fn Minima.new(take numbers: Numbers) -> Minima {
+  claim result.numbers().values() == (old numbers).values()
+  claim never panics
+  claim terminates
+
   var levels: List<Numbers> = [numbers]
   while levels.last() is some(below) and below.size() >= group_size {
+    decreases levels[levels.size - 1].size()
+
     var level = Numbers.new()
     for group in 0..below.size() / group_size {
+      invariant level.size() == group
+      invariant every g, least in level.values() {
+        least == least_in(below.values(), g * group_size, (g + 1) * group_size)
+      }
+
       level.push(scan(below, group * group_size, (group + 1) * group_size, Size.largest()))
     }
 
@@ -26,9 +58,16 @@ pub fn Minima.numbers(self) -> read Numbers { @levels[0] }
 
 pub fn Minima.least(self, start: Size, end: Size) -> Size {
   require start < end <= @numbers().size()
+  claim every index in start..end { result <= @numbers().values()[index] }
+  claim any index in start..end { result == @numbers().values()[index] }
+  claim never panics
 
   var low: Int = start, high: Int = end, least = Size.largest()
-  for level in @levels {
+  for depth, level in @levels {
+    invariant depth < @levels.size and 0 <= low < high <= @levels[depth].size()
+    invariant least_in(@numbers().values(), start, end)
+      == min(least, least_in(@levels[depth].values(), low, high))
+
     first_group = low.ceil_div(group_size)
     end_group = high / group_size
     if first_group >= end_group { return scan(level, low, high, least) }
@@ -36,6 +75,9 @@ pub fn Minima.least(self, start: Size, end: Size) -> Size {
     // The whole groups in the middle are left to the next level.
     least = scan(level, low, first_group * group_size, least)
     least = scan(level, end_group * group_size, high, least)
+    proof least_of_parts(level.values(), low, first_group * group_size, high)
+    proof least_of_parts(level.values(), first_group * group_size, end_group * group_size, high)
+    proof least_of_groups(@levels[depth + 1].values(), level.values(), first_group, end_group)
     (low, high) = (first_group, end_group)
   }
 
@@ -45,7 +87,32 @@ pub fn Minima.least(self, start: Size, end: Size) -> Size {
 pub fn Minima.stored_size(self) -> Int { @levels.sum(level => level.stored_size()) }
 
 fn scan(numbers: Numbers, start: Int, end: Int, least_so_far: Size) -> Size {
+  proved require 0 <= start <= end <= numbers.size()
+  claim result == min(least_so_far, least_in(numbers.values(), start, end))
+
   var least = least_so_far
-  for index in start..end { least = min(least, numbers.at(index)) }
+  for index in start..end {
+    invariant least == min(least_so_far, least_in(numbers.values(), start, index))
+
+    least = min(least, numbers.at(index))
+  }
+
   least
+}
+
+proof fn least_of_parts(numbers: [Int], start: Int, middle: Int, end: Int) {
+  require 0 <= start <= middle <= end <= numbers.size
+  claim least_in(numbers, start, end)
+    == min(least_in(numbers, start, middle), least_in(numbers, middle, end))
+}
+
+proof fn least_of_groups(level: [Int], below: [Int], start: Int, end: Int) {
+  require sums_up(level, below) and 0 <= start <= end <= level.size
+  decreases end
+  claim least_in(level, start, end) == least_in(below, start * group_size, end * group_size)
+
+  if start < end {
+    least_of_groups(level, below, start, end - 1)
+    least_of_parts(below, start * group_size, (end - 1) * group_size, end * group_size)
+  }
 }

@@ -7,6 +7,19 @@ pub type Numbers { cells: Cells }
 
 type Cells = of8(List<u8>) | of16(List<u16>) | of32(List<u32>) | of64(List<Size>)
 
+// The numbers as a plain list, whatever their width.
+pub spec fn Numbers.values(self) -> [Int] {
+  claim result.size == @size()
+  claim every index, number in result { number == @at(index) }
+
+  match @cells {
+    :of8(cells) => cells.map(cell => Int(cell))
+    :of16(cells) => cells.map(cell => Int(cell))
+    :of32(cells) => cells.map(cell => Int(cell))
+    :of64(cells) => cells.map(cell => Int(cell))
+  }
+}
+
 pub fn Numbers.new() -> Numbers {
   claim result.size() == 0
 
@@ -44,6 +57,7 @@ pub fn Numbers.stored_size(self) -> Int {
 }
 
 pub fn Numbers.push(edit self, number: Size) {
+  claim @values() == (old self).values() + [number]
   claim @size() == (old self).size() + 1 and @at(@size() - 1) == number
   claim every index in 0..(old self).size() { @at(index) == (old self).at(index) }
 
