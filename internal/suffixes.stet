@@ -4,6 +4,8 @@
 // valley is where a rising suffix follows a falling one. The order of the valleys settles the order
 // of all the suffixes, and finding it is the same problem on a text of at most half the size.
 
+part proofs/shape
+
 import ./numbers { Numbers }
 
 // Returns the start of each suffix, in the order that the suffixes sort.
@@ -18,21 +20,25 @@ pub fn sorted(text: [u8]) -> Numbers {
 trait Cell: Plain + Equal {
   from_int(number: Int) -> Self
   int(self) -> Int
+  capacity() -> Int  // The largest number that it holds.
 }
 
 u8 is Cell {
   fn from_int(number: Int) -> u8 { u8(number) }
   fn int(self) -> Int { self }
+  fn capacity() -> Int { u8.max_value() }
 }
 
 u32 is Cell {
   fn from_int(number: Int) -> u32 { u32(number) }
   fn int(self) -> Int { self }
+  fn capacity() -> Int { u32.max_value() }
 }
 
 Int is Cell {
   fn from_int(number: Int) -> Int { number }
   fn int(self) -> Int { self }
+  fn capacity() -> Int { Int.max_value() }
 }
 
 fn to_numbers<P: Cell>(order: [P]) -> Numbers {
@@ -71,9 +77,26 @@ fn sort<S: Cell, P: Cell>(text: [S], symbol_count: Size) -> List<P> {
 
 // The suffixes that begin with a symbol take the ranks from result[symbol] to result[symbol + 1].
 fn bucket_edges<S: Cell, P: Cell>(text: [S], symbol_count: Size) -> List<P> {
+  proved require are_below(ints(text), symbol_count)
+  proved require text.size <= P.capacity() and symbol_count < Size.max_items()
+  claim result.size == symbol_count + 1 and are_edges(ints(text), ints(result))
+  claim never panics
+
+  spec symbols = ints(text)
   var edges = List.filled(symbol_count + 1, P.from_int(0))
-  for symbol in text { _ = step(edit edges[symbol.int() + 1], 1) }
+  for at, symbol in text {
+    invariant every other, count in edges { count.int() == symbols[..at].count_of(other - 1) }
+
+    _ = step(edit edges[symbol.int() + 1], 1)
+  }
+
   for symbol in 0..symbol_count {
+    invariant every other, count in edges {
+      count.int()
+        == if other <= symbol { edge(symbols, other) } else { symbols.count_of(other - 1) }
+    }
+
+    proof bucket_size(symbols, symbol)
     edges[symbol + 1] = P.from_int(edges[symbol + 1].int() + edges[symbol].int())
   }
 
@@ -81,11 +104,29 @@ fn bucket_edges<S: Cell, P: Cell>(text: [S], symbol_count: Size) -> List<P> {
 }
 
 fn find_valleys<S: Cell, P: Cell>(text: [S]) -> List<P> {
+  proved require 1 <= text.size <= P.capacity() and are_below(ints(text), Size.max_items())
+  claim has_the_valleys(ints(text), ints(result)) and is_ascending(ints(result))
+  claim result.size <= text.size / 2
+  claim never panics
+
+  spec symbols = ints(text)
   var valleys = List<P>(), next_rises = false
   for at in reverse 0..text.size - 1 {
-    rises = text[at].int() < text[at + 1].int() + Int(next_rises)
-    if next_rises and not rises { valleys.push(P.from_int(at + 1)) }
-    next_rises = rises
+    invariant next_rises == rises(symbols, at)
+    invariant every valley in valleys { valley.int() > at and is_valley(symbols, valley.int()) }
+    invariant every later in at + 1..text.size {
+      if is_valley(symbols, later) { ints(valleys).has(later) }
+    }
+
+    invariant every j in 0..valleys.size {
+      every i in 0..j { valleys[i].int() > valleys[j].int() }
+    }
+
+    invariant 2 * valleys.size + Int(next_rises) < text.size - at
+
+    this_rises = text[at].int() < text[at + 1].int() + Int(next_rises)
+    if next_rises and not this_rises { valleys.push(P.from_int(at + 1)) }
+    next_rises = this_rises
   }
 
   valleys.reverse()
