@@ -4,7 +4,7 @@
 // valley is where a rising suffix follows a falling one. The order of the valleys settles the order
 // of all the suffixes, and finding it is the same problem on a text of at most half the size.
 
-part proofs/shape
+part proofs/shape, proofs/passes
 
 import ./numbers { Numbers }
 
@@ -48,8 +48,10 @@ fn to_numbers<P: Cell>(order: [P]) -> Numbers {
   numbers
 }
 
-// Every symbol has to be less than symbol_count.
 fn sort<S: Cell, P: Cell>(text: [S], symbol_count: Size) -> List<P> {
+  proved require are_below(ints(text), symbol_count) and symbol_count < Size.max_items()
+  proved require text.size <= P.capacity()
+
   var order = List.filled(text.size, P.from_int(0))
   if text.size < 2 { return order }
 
@@ -136,17 +138,35 @@ fn find_valleys<S: Cell, P: Cell>(text: [S]) -> List<P> {
 // Puts the valleys at the ends of their buckets, and places every suffix from the one after it. An
 // empty slot holds 0, which is safe because the suffix at 0 has none before it to place.
 fn induce<S: Cell, P: Cell>(text: [S], buckets: [P], valleys: [P], edit order: [P]) {
+  spec symbols = ints(text)
+  proved require 0 < text.size <= P.capacity() and order.size == text.size
+  proved require are_edges(symbols, ints(buckets)) and has_the_valleys(symbols, ints(valleys))
+  claim has_each_start(ints(order), text.size)
+  claim never panics
+
   order.fill(P.from_int(0))
   var tails = copy buckets[1..]
-  for valley in reverse valleys {
+  spec var pass = start_seeding(symbols, ints(valleys), ints(order), ints(tails))
+  for index, valley in reverse valleys {
+    invariant is_seeding(symbols, ints(valleys), index, pass)
+    invariant pass.order == ints(order) and pass.cursors == ints(tails)
+
+    spec pass = seed(symbols, ints(valleys), index, pass)
     order[step(edit tails[text[valley.int()].int()], -1)] = valley
   }
 
   // Falling suffixes fill each bucket from its head. The last suffix is the least in its bucket.
   var heads = copy buckets
+  spec seeds = pass.slots
+  spec pass = start_falls(symbols, ints(valleys), pass, ints(heads))
+  spec pass = place_fall(symbols, seeds, -1, text.size, pass)
   order[step(edit heads[text[text.size - 1].int()], 1) - 1] = P.from_int(text.size - 1)
   for rank in 0..order.size {
+    invariant is_placing_falls(symbols, seeds, rank, pass)
+    invariant pass.order == ints(order) and pass.cursors == ints(heads)
+
     start = order[rank].int()
+    spec pass = place_fall(symbols, seeds, rank, start, pass)
     if start == 0 { continue }
     symbol = text[start - 1].int()
     if symbol >= text[start].int() {
@@ -156,15 +176,24 @@ fn induce<S: Cell, P: Cell>(text: [S], buckets: [P], valleys: [P], edit order: [
 
   // Rising ones fill it from its tail, so a suffix rises if its bucket's tail has come down to it.
   tails.copy_from(buckets[1..])
+  spec falls = pass.slots
+  spec pass = start_rises(symbols, seeds, pass, ints(tails))
   for rank in reverse 0..order.size {
+    invariant is_placing_rises(symbols, falls, rank, pass)
+    invariant pass.order == ints(order) and pass.cursors == ints(tails)
+
     start = order[rank].int()
+    spec pass = place_rise(symbols, falls, rank, start, pass)
     if start == 0 { continue }
     symbol = text[start - 1].int()
     next = text[start].int()
     if symbol < next or (symbol == next and rank >= tails[symbol].int()) {
+      prove 0 < ints(tails)[symbol] <= text.size
       order[step(edit tails[symbol], -1)] = P.from_int(start - 1)
     }
   }
+
+  proof all_are_placed(symbols, falls, pass)
 }
 
 // Numbers the valleys in their sorted order, giving two the same name if they have the same symbols

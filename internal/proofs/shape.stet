@@ -59,3 +59,70 @@ spec fn are_edges(text: [Int], edges: [Int]) -> Bool {
 proof fn bucket_size(text: [Int], symbol: Int) {
   claim edge(text, symbol + 1) == edge(text, symbol) + text.count_of(symbol)
 }
+
+proof fn edges_ascend(text: [Int], symbol: Int, later: Int) {
+  about edge(text, symbol), edge(text, later)
+  claim if symbol <= later { edge(text, symbol) <= edge(text, later) }
+}
+
+// The first symbol of each suffix that rises, or of each that falls, with -1 for the others.
+spec fn symbols_where(text: [Int], rising: Bool) -> [Int] {
+  opaque
+
+  claim result.size == text.size
+  claim every at, symbol in result {
+    symbol == if rises(text, at) == rising { text[at] } else { -1 }
+  }
+
+  range_list(0, text.size).map(at => if rises(text, at) == rising { text[at] } else { -1 })
+}
+
+// The rank in a symbol's bucket where the falling suffixes end and the rising ones start.
+spec fn divider(text: [Int], symbol: Int) -> Int {
+  opaque
+
+  require symbol >= 0
+  claim result == edge(text, symbol) + symbols_where(text, false).count_of(symbol)
+  claim result + symbols_where(text, true).count_of(symbol) == edge(text, symbol + 1)
+  claim edge(text, symbol) <= result <= edge(text, symbol + 1)
+
+  proof bucket_size(text, symbol)
+  proof counts_add_up(text, symbols_where(text, false), symbols_where(text, true), symbol)
+
+  edge(text, symbol) + symbols_where(text, false).count_of(symbol)
+}
+
+proof fn counts_add_up(whole: [Int], part: [Int], rest: [Int], symbol: Int) {
+  require whole.size == part.size == rest.size
+  require every at in 0..whole.size {
+    Int(whole[at] == symbol) == Int(part[at] == symbol) + Int(rest[at] == symbol)
+  }
+
+  decreases whole.size
+  claim whole.count_of(symbol) == part.count_of(symbol) + rest.count_of(symbol)
+
+  last = whole.size - 1
+  if last >= 0 {
+    counts_add_up(whole[..last], part[..last], rest[..last], symbol)
+  }
+}
+
+// Whether one suffix sorts before another. The empty one, at the text's size, sorts first.
+spec fn precedes(text: [Int], i: Int, j: Int) -> Bool {
+  opaque
+
+  decreases text.size - j
+  claim if result { i != j }
+
+  0 <= i
+    and 0 <= j < text.size
+    and (i >= text.size
+      or text[i] < text[j]
+      or (text[i] == text[j] and precedes(text, i + 1, j + 1)))
+}
+
+spec fn is_in_order(text: [Int], starts: [Int]) -> Bool {
+  every b in 0..starts.size {
+    every a in 0..b { precedes(text, starts[a], starts[b]) }
+  }
+}
