@@ -4,7 +4,7 @@
 // valley is where a rising suffix follows a falling one. The order of the valleys settles the order
 // of all the suffixes, and finding it is the same problem on a text of at most half the size.
 
-part proofs/shape, proofs/passes
+part proofs/shape, proofs/passes, proofs/inducing
 
 import ./numbers { Numbers }
 
@@ -141,59 +141,66 @@ fn induce<S: Cell, P: Cell>(text: [S], buckets: [P], valleys: [P], edit order: [
   spec symbols = ints(text)
   proved require 0 < text.size <= P.capacity() and order.size == text.size
   proved require are_edges(symbols, ints(buckets)) and has_the_valleys(symbols, ints(valleys))
-  claim has_each_start(ints(order), text.size)
+  claim has_each_start(ints(order), text.size) and is_grouped(symbols, ints(order))
+  claim if is_in_order(symbols, ints(valleys)) { is_in_order(symbols, ints(order)) }
   claim never panics
 
   order.fill(P.from_int(0))
   var tails = copy buckets[1..]
-  spec var pass = start_seeding(symbols, ints(valleys), ints(order), ints(tails))
+  proof start_seeding(symbols, ints(valleys), ints(order), ints(tails))
+  spec var pass = first_pass(symbols, ints(order), ints(tails))
   for index, valley in reverse valleys {
     invariant is_seeding(symbols, ints(valleys), index, pass)
     invariant pass.order == ints(order) and pass.cursors == ints(tails)
 
-    spec pass = seed(symbols, ints(valleys), index, pass)
+    proof seed(symbols, ints(valleys), index, pass)
     order[step(edit tails[text[valley.int()].int()], -1)] = valley
+    spec pass = pass.placing(symbols, valley.int(), -1)
   }
 
   // Falling suffixes fill each bucket from its head. The last suffix is the least in its bucket.
   var heads = copy buckets
   spec seeds = pass.slots
-  spec pass = start_falls(symbols, ints(valleys), pass, ints(heads))
-  spec pass = place_fall(symbols, seeds, -1, text.size, pass)
+  proof start_falls(symbols, ints(valleys), pass, ints(heads))
+  spec pass = second_pass(symbols, pass, ints(heads))
+  proof place_fall(symbols, seeds, -1, text.size, pass)
   order[step(edit heads[text[text.size - 1].int()], 1) - 1] = P.from_int(text.size - 1)
+  spec pass = pass.placing(symbols, text.size - 1, 1)
   for rank in 0..order.size {
     invariant is_placing_falls(symbols, seeds, rank, pass)
     invariant pass.order == ints(order) and pass.cursors == ints(heads)
 
     start = order[rank].int()
-    spec pass = place_fall(symbols, seeds, rank, start, pass)
+    proof place_fall(symbols, seeds, rank, start, pass)
     if start == 0 { continue }
     symbol = text[start - 1].int()
     if symbol >= text[start].int() {
       order[step(edit heads[symbol], 1) - 1] = P.from_int(start - 1)
+      spec pass = pass.placing(symbols, start - 1, 1)
     }
   }
 
   // Rising ones fill it from its tail, so a suffix rises if its bucket's tail has come down to it.
   tails.copy_from(buckets[1..])
   spec falls = pass.slots
-  spec pass = start_rises(symbols, seeds, pass, ints(tails))
+  proof start_rises(symbols, seeds, pass, ints(tails))
+  spec pass = third_pass(symbols, pass, ints(tails))
   for rank in reverse 0..order.size {
     invariant is_placing_rises(symbols, falls, rank, pass)
     invariant pass.order == ints(order) and pass.cursors == ints(tails)
 
     start = order[rank].int()
-    spec pass = place_rise(symbols, falls, rank, start, pass)
+    proof place_rise(symbols, falls, rank, start, pass)
     if start == 0 { continue }
     symbol = text[start - 1].int()
     next = text[start].int()
     if symbol < next or (symbol == next and rank >= tails[symbol].int()) {
-      prove 0 < ints(tails)[symbol] <= text.size
       order[step(edit tails[symbol], -1)] = P.from_int(start - 1)
+      spec pass = pass.placing(symbols, start - 1, -1)
     }
   }
 
-  proof all_are_placed(symbols, falls, pass)
+  proof passes_sort(symbols, seeds, falls, pass, is_in_order(symbols, ints(valleys)))
 }
 
 // Numbers the valleys in their sorted order, giving two the same name if they have the same symbols

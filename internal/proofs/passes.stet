@@ -25,16 +25,27 @@ spec fn Pass.has_no_leftovers(self, text: [Int]) -> Bool {
   every rank, start in @order { start == 0 or @slots[start] == rank }
 }
 
-// Puts a suffix in a slot, and moves its bucket's cursor.
-spec fn Pass.placing(self, text: [Int], start: Int, slot: Int, cursor: Int) -> Pass {
-  require @fits(text) and 0 <= start < text.size and 0 <= slot < text.size
+// Puts a suffix next to its bucket's cursor, which moves up from the head or down from the tail.
+spec fn Pass.placing(self, text: [Int], start: Int, move: Int) -> Pass {
+  require @has_room(text, start, move)
 
+  cursor = @cursors[text[start]]
+  slot = min(cursor, cursor + move)
   Pass {
     order: @order.with_item_at(slot, start),
-    cursors: @cursors.with_item_at(text[start], cursor),
+    cursors: @cursors.with_item_at(text[start], cursor + move),
     slots: @slots.with_item_at(start, slot),
     waiting: @waiting.with_item_at(start, -1),
   }
+}
+
+spec fn Pass.has_room(self, text: [Int], start: Int, move: Int) -> Bool {
+  0 <= start < text.size
+    and @order.size == text.size
+    and @waiting.size == text.size
+    and @slots.size > text.size
+    and 0 <= text[start] < @cursors.size
+    and 0 <= min(@cursors[text[start]], @cursors[text[start]] + move) < text.size
 }
 
 // The first pass has placed valleys[from..]. A suffix with no slot has the text's size for one.
@@ -65,30 +76,22 @@ spec fn is_seeding(text: [Int], valleys: [Int], from: Int, pass: Pass) -> Bool {
     }
 }
 
-spec fn start_seeding(text: [Int], valleys: [Int], order: [Int], tails: [Int]) -> Pass {
-  opaque
-
-  require has_the_valleys(text, valleys) and are_below(text, tails.size)
-  require order.size == text.size and every start in order { start == 0 }
-  require every symbol, tail in tails { tail == edge(text, symbol + 1) }
-  claim is_seeding(text, valleys, valleys.size, result)
-  claim result.order == order and result.cursors == tails
-
+spec fn first_pass(text: [Int], order: [Int], tails: [Int]) -> Pass {
   slots = range_list(0, text.size + 1).map(start => if start < text.size { text.size } else { -1 })
   Pass { order, cursors: tails, slots, waiting: symbols_where(text, true) }
 }
 
-spec fn seed(text: [Int], valleys: [Int], index: Int, pass: Pass) -> Pass {
-  opaque
+proof fn start_seeding(text: [Int], valleys: [Int], order: [Int], tails: [Int]) {
+  require has_the_valleys(text, valleys) and are_below(text, tails.size)
+  require order.size == text.size and every start in order { start == 0 }
+  require every symbol, tail in tails { tail == edge(text, symbol + 1) }
+  claim is_seeding(text, valleys, valleys.size, first_pass(text, order, tails))
+}
 
+proof fn seed(text: [Int], valleys: [Int], index: Int, pass: Pass) {
   require 0 <= index < valleys.size and is_seeding(text, valleys, index + 1, pass)
-  claim pass.fits(text) and 0 <= valleys[index] < text.size
-  claim 0 < pass.cursors[text[valleys[index]]] <= text.size
-  claim result.order
-    == pass.order.with_item_at(pass.cursors[text[valleys[index]]] - 1, valleys[index])
-  claim result.cursors
-    == pass.cursors.with_item_at(text[valleys[index]], pass.cursors[text[valleys[index]]] - 1)
-  claim is_seeding(text, valleys, index, result)
+  claim pass.has_room(text, valleys[index], -1)
+    and is_seeding(text, valleys, index, pass.placing(text, valleys[index], -1))
 
   valley = valleys[index]
   prove pass.waiting[valley] == text[valley]
@@ -96,12 +99,13 @@ spec fn seed(text: [Int], valleys: [Int], index: Int, pass: Pass) -> Pass {
   slot = pass.cursors[text[valley]] - 1
   prove divider(text, text[valley]) <= slot < edge(text, text[valley] + 1)
   prove every start in 0..text.size { pass.slots[start] != slot }
-  pass.placing(text, valley, slot, slot)
 }
 
 // Whether just the valleys have slots, each among its bucket's rising suffixes. If they were given
 // in their true order, they're still in it.
 spec fn are_seeds(text: [Int], slots: [Int], is_exact: Bool) -> Bool {
+  opaque
+
   slots.size == text.size + 1
     and are_below(text, Size.max_items())
     and (every start, symbol in text {
@@ -152,48 +156,40 @@ spec fn is_placing_falls(text: [Int], seeds: [Int], rank: Int, pass: Pass) -> Bo
     }
 }
 
-spec fn start_falls(text: [Int], valleys: [Int], seeded: Pass, heads: [Int]) -> Pass {
-  opaque
+spec fn second_pass(text: [Int], seeded: Pass, heads: [Int]) -> Pass {
+  Pass { ..seeded, cursors: heads, waiting: symbols_where(text, false) }
+}
 
-  require is_seeding(text, valleys, 0, seeded)
-    and are_edges(text, heads)
-    and heads.size <= Size.max_items()
+proof fn start_falls(text: [Int], valleys: [Int], seeded: Pass, heads: [Int]) {
+  require is_seeding(text, valleys, 0, seeded) and are_edges(text, heads)
+  require heads.size <= Size.max_items()
   claim are_seeds(text, seeded.slots, is_in_order(text, valleys))
-  claim is_placing_falls(text, seeded.slots, -1, result)
-  claim result.order == seeded.order and result.cursors == heads
+  claim is_placing_falls(text, seeded.slots, -1, second_pass(text, seeded, heads))
 
   prove every start in 0..text.size {
     if is_valley(text, start) { seeded.slots[start] < text.size }
   }
 
   prove are_seeds(text, seeded.slots, is_in_order(text, valleys))
-
-  Pass { ..seeded, cursors: heads, waiting: symbols_where(text, false) }
 }
 
-// Places the suffix that comes just before the one at this rank, if it falls.
-spec fn place_fall(text: [Int], seeds: [Int], rank: Int, start: Int, pass: Pass) -> Pass {
-  opaque
-
+// One step, which places the suffix that comes just before the one at this rank if it falls.
+proof fn place_fall(text: [Int], seeds: [Int], rank: Int, start: Int, pass: Pass) {
   require -1 <= rank < text.size and text.size > 0 and is_placing_falls(text, seeds, rank, pass)
   require start == if rank < 0 { text.size } else { pass.order[rank] }
-  claim pass.fits(text)
+  claim rank < 0 or 0 <= start < text.size
   claim if start > 0 and (rank < 0 or text[start - 1] >= text[start]) {
-    head = pass.cursors[text[start - 1]]
-    0 <= head < text.size
-      and result.order == pass.order.with_item_at(head, start - 1)
-      and result.cursors == pass.cursors.with_item_at(text[start - 1], head + 1)
+    pass.has_room(text, start - 1, 1)
+      and is_placing_falls(text, seeds, rank + 1, pass.placing(text, start - 1, 1))
   } else {
-    result == pass
+    is_placing_falls(text, seeds, rank + 1, pass)
   }
-
-  claim is_placing_falls(text, seeds, rank + 1, result)
 
   prove every other in 0..=text.size {
     if pass.slots[other] == rank { other == start }
   }
 
-  if start == 0 or (rank >= 0 and text[start - 1] < text[start]) { return pass }
+  if start == 0 or (rank >= 0 and text[start - 1] < text[start]) { return }
 
   symbol = text[start - 1]
   prove pass.slots[start] == rank
@@ -204,11 +200,12 @@ spec fn place_fall(text: [Int], seeds: [Int], rank: Int, start: Int, pass: Pass)
   prove edge(text, symbol) <= head < divider(text, symbol)
   prove rank < head
   prove every other in 0..text.size { pass.slots[other] != head }
-  pass.placing(text, start - 1, head, head + 1)
 }
 
 // Whether every falling suffix has a slot, in the order of the suffixes that come just after them.
 spec fn are_falls(text: [Int], seeds: [Int], slots: [Int]) -> Bool {
+  opaque
+
   slots.size == text.size + 1
     and slots[text.size] == -1
     and are_seeds(text, seeds, false)
@@ -281,21 +278,20 @@ spec fn is_placing_rises(text: [Int], falls: [Int], rank: Int, pass: Pass) -> Bo
     }
 }
 
-spec fn start_rises(text: [Int], seeds: [Int], fallen: Pass, tails: [Int]) -> Pass {
-  opaque
+spec fn third_pass(text: [Int], fallen: Pass, tails: [Int]) -> Pass {
+  slots = range_list(0, fallen.slots.size)
+    .map(start => if rises(text, start) { -1 } else { fallen.slots[start] })
+  Pass { order: fallen.order, cursors: tails, slots, waiting: symbols_where(text, true) }
+}
 
+proof fn start_rises(text: [Int], seeds: [Int], fallen: Pass, tails: [Int]) {
   require is_placing_falls(text, seeds, text.size, fallen) and are_below(text, tails.size)
   require every symbol, tail in tails { tail == edge(text, symbol + 1) }
   claim are_falls(text, seeds, fallen.slots)
-  claim is_placing_rises(text, fallen.slots, text.size, result)
-  claim result.order == fallen.order and result.cursors == tails
+  claim is_placing_rises(text, fallen.slots, text.size, third_pass(text, fallen, tails))
 
-  proof falls_are_placed(text, seeds, fallen, 0)
+  falls_are_placed(text, seeds, fallen, 0)
   prove every start in 0..text.size { 0 <= fallen.slots[start] }
-
-  slots = range_list(0, text.size + 1)
-    .map(start => if rises(text, start) { -1 } else { fallen.slots[start] })
-  Pass { order: fallen.order, cursors: tails, slots, waiting: symbols_where(text, true) }
 }
 
 // Once the pass is down to a bucket's tail, no suffix in that bucket or a later one is waiting.
@@ -330,35 +326,29 @@ proof fn slot_is_final(text: [Int], falls: [Int], rank: Int, pass: Pass) {
   }
 }
 
-// Places the suffix that comes just before the one at this rank, if it rises.
-spec fn place_rise(text: [Int], falls: [Int], rank: Int, start: Int, pass: Pass) -> Pass {
-  opaque
-
+// One step, which places the suffix that comes just before the one at this rank if it rises.
+proof fn place_rise(text: [Int], falls: [Int], rank: Int, start: Int, pass: Pass) {
   require 0 <= rank < text.size and is_placing_rises(text, falls, rank + 1, pass)
   require start == pass.order[rank]
-  claim pass.fits(text)
+  claim 0 <= start < text.size and 0 <= text[start] < pass.cursors.size
   claim if start > 0
       and (text[start - 1] < text[start]
         or (text[start - 1] == text[start] and rank >= pass.cursors[text[start]])) {
-    slot = pass.cursors[text[start - 1]] - 1
-    0 <= slot < text.size
-      and result.order == pass.order.with_item_at(slot, start - 1)
-      and result.cursors == pass.cursors.with_item_at(text[start - 1], slot)
+    pass.has_room(text, start - 1, -1)
+      and is_placing_rises(text, falls, rank, pass.placing(text, start - 1, -1))
   } else {
-    result == pass
+    is_placing_rises(text, falls, rank, pass)
   }
 
-  claim is_placing_rises(text, falls, rank, result)
-
-  proof slot_is_final(text, falls, rank, pass)
+  slot_is_final(text, falls, rank, pass)
   prove every other in 0..text.size {
     if pass.slots[other] == rank { other == start }
   }
 
-  if start == 0 { return pass }
+  if start == 0 { return }
 
   prove rises(text, start) == (rank >= pass.cursors[text[start]])
-  if not rises(text, start - 1) { return pass }
+  if not rises(text, start - 1) { return }
 
   symbol = text[start - 1]
   prove pass.slots[start - 1] == -1 and pass.waiting[start - 1] == symbol
@@ -367,7 +357,6 @@ spec fn place_rise(text: [Int], falls: [Int], rank: Int, start: Int, pass: Pass)
   prove divider(text, symbol) <= slot < edge(text, symbol + 1)
   prove slot < rank
   prove every other in 0..text.size { pass.slots[other] != slot }
-  pass.placing(text, start - 1, slot, slot)
 }
 
 // Whether the list has each suffix of a text of this size once.
