@@ -4,15 +4,26 @@
 // valley is where a rising suffix follows a falling one. The order of the valleys settles the order
 // of all the suffixes, and finding it is the same problem on a text of at most half the size.
 
-part proofs/shape, proofs/passes, proofs/inducing
+part proofs/shape, proofs/passes, proofs/inducing, proofs/naming
 
 import ./numbers { Numbers }
 
-// Returns the start of each suffix, in the order that the suffixes sort.
-pub fn sorted(text: [u8]) -> Numbers {
-  if u32.of(text.size) is none { return to_numbers(sort<u8, Int>(text, 256)) }
+// Whether the list has the start of each suffix, in the order that the suffixes sort.
+pub spec fn is_suffix_order(text: [u8], order: [Int]) -> Bool {
+  order.size == text.size
+    and (every start in order { 0 <= start < text.size })
+    and (every start in 0..text.size { order.has(start) })
+    and every b in 0..order.size {
+      every a in 0..b { text[order[a]..] < text[order[b]..] }
+    }
+}
 
-  to_numbers(sort<u8, u32>(text, 256))
+pub fn sorted(text: [u8]) -> Numbers {
+  claim is_suffix_order(text, result.values())
+  claim never panics except ["deep recursion"]
+  claim terminates
+
+  if u32.of(text.size) is none { sorted_in<Int>(text) } else { sorted_in<u32>(text) }
 }
 
 // An integer type that holds symbols or positions. The sort is mostly cache misses, so it works in
@@ -41,9 +52,20 @@ Int is Cell {
   fn capacity() -> Int { Int.max_value() }
 }
 
-fn to_numbers<P: Cell>(order: [P]) -> Numbers {
+fn sorted_in<P: Cell>(text: [u8]) -> Numbers {
+  proved require text.size <= P.capacity()
+  claim is_suffix_order(text, result.values())
+
+  order = sort<u8, P>(text, 256)
+  proof bytes_are_sorted(text, ints(order))
   var numbers = Numbers.new()
-  for start in order { numbers.push(start.int()) }
+  for rank, start in order {
+    invariant numbers.values() == ints(order)[..rank]
+
+    prove start.int() == ints(order)[rank]
+    numbers.push(start.int())
+  }
+
   numbers.shrink_to_fit()
   numbers
 }
@@ -51,7 +73,12 @@ fn to_numbers<P: Cell>(order: [P]) -> Numbers {
 fn sort<S: Cell, P: Cell>(text: [S], symbol_count: Size) -> List<P> {
   proved require are_below(ints(text), symbol_count) and symbol_count < Size.max_items()
   proved require text.size <= P.capacity()
+  claim has_each_start(ints(result), text.size) and is_in_order(ints(text), ints(result))
+  claim never panics except ["deep recursion"]
+  claim terminates
+  decreases text.size
 
+  spec symbols = ints(text)
   var order = List.filled(text.size, P.from_int(0))
   if text.size < 2 { return order }
 
@@ -60,17 +87,45 @@ fn sort<S: Cell, P: Cell>(text: [S], symbol_count: Size) -> List<P> {
 
   // Inducing from the valleys in any order sorts them by their symbols up to the next valley.
   induce(text, buckets, valleys, edit order)
-  var is_valley = List.filled(text.size, false)
-  for valley in valleys { is_valley[valley.int()] = true }
-  var sorted_valleys = order.filter(start => is_valley[start.int()])
+  var has_valley = List.filled(text.size, false)
+  for index, valley in valleys {
+    invariant every at, is_marked in has_valley { is_marked == ints(valleys)[..index].has(at) }
+
+    has_valley[valley.int()] = true
+  }
+
+  prove every at, is_marked in has_valley { is_marked == is_valley(symbols, at) }
+  prove every rank, start in order {
+    start.int() == ints(order)[rank] and 0 <= start.int() < text.size
+  }
+
+  var sorted_valleys = order.filter(start => has_valley[start.int()])
+  proof valleys_stay_grouped(symbols, ints(order), ints(sorted_valleys))
 
   // If two of them tie, their order depends on the valleys that follow.
   name_count = name_valleys(text, valleys, sorted_valleys, edit order)
-  if name_count < valleys.size {
-    names = valleys.map(valley => order[valley.int() / 2])
+  if name_count < sorted_valleys.size {
+    prove every index, valley in valleys {
+      valley.int() == ints(valleys)[index] and 0 <= valley.int() < text.size
+    }
 
-    // allow(may-not-terminate): each level has at most half as many symbols as the one above.
-    sorted_valleys = sort<P, P>(names, name_count).map(index => valleys[index.int()])
+    names = valleys.map(valley => order[valley.int() / 2])
+    proof names_reduce(symbols, ints(valleys), ints(order), name_count, ints(names))
+
+    // Each level has at most half as many symbols as the one above, so this never goes deep.
+    name_order = sort<P, P>(names, name_count)
+    prove every rank, index in name_order {
+      index.int() == ints(name_order)[rank] and 0 <= index.int() < valleys.size
+    }
+
+    sorted_valleys = name_order.map(index => valleys[index.int()])
+    proof names_sort_valleys(
+      symbols,
+      ints(valleys),
+      ints(names),
+      ints(name_order),
+      ints(sorted_valleys),
+    )
   }
 
   induce(text, buckets, sorted_valleys, edit order)
@@ -207,21 +262,60 @@ fn induce<S: Cell, P: Cell>(text: [S], buckets: [P], valleys: [P], edit order: [
 // up to and including the next valley. Valleys are never adjacent, so each one's name goes in
 // names[valley / 2]. Returns how many names there are.
 fn name_valleys<S: Cell, P: Cell>(text: [S], valleys: [P], in_order: [P], edit names: [P]) -> Size {
+  spec numbers = ints(text)
+  spec grouped = ints(in_order)
+  proved require in_order.size <= text.size <= P.capacity() and names.size == text.size
+  proved require has_the_valleys(numbers, ints(valleys)) and is_ascending(ints(valleys))
+  proved require has_the_valleys(numbers, grouped) and is_grouped(numbers, grouped)
+  claim are_names(numbers, ints(names), result) and result <= in_order.size
+  claim result < in_order.size or is_in_order(numbers, grouped)
+  claim never panics
+
   // Each slot first holds its valley's span. The last one's is 0, as it can't tie with another.
   for index, valley in valleys {
+    invariant every done in ints(valleys)[..index] {
+      names[done / 2].int() == span_of(numbers, done)
+    }
+
+    proof next_in_list(numbers, ints(valleys), index)
     span = if valleys.get(index + 1) is some(next) { next.int() + 1 - valley.int() } else { 0 }
     names[valley.int() / 2] = P.from_int(span)
   }
 
   var count = 0, previous = text[..0]
-  for valley in in_order {
+  spec var given = grouped[..0]
+  for index, valley in in_order {
+    invariant given.size == index and is_naming(numbers, grouped, given, count)
+    invariant every i, at in grouped {
+      names[at / 2].int() == (given.get(i) else span_of(numbers, at))
+    }
+
+    invariant if index == 0 {
+      previous.is_empty()
+    } else {
+      ints(previous)
+        == numbers[grouped[index - 1]..grouped[index - 1] + span_of(numbers, grouped[index - 1])]
+    }
+
     start = valley.int()
     symbols = text[start..start + names[start / 2].int()]
+    prove ints(symbols) == numbers[start..start + span_of(numbers, start)]
+    prove (symbols == previous) == (ints(symbols) == ints(previous))
+    proof if index > 0 { ties_by_symbols(numbers, grouped[index - 1], start) }
+    proof name_next(
+      numbers,
+      grouped,
+      given,
+      count,
+      count + Int(symbols.is_empty() or symbols != previous),
+    )
     if symbols.is_empty() or symbols != previous { count += 1 }
+    spec given = given + [count - 1]
     names[start / 2] = P.from_int(count - 1)
     previous = symbols
   }
 
+  proof all_are_named(numbers, grouped, given, count, ints(names))
   count
 }
 

@@ -126,3 +126,28 @@ spec fn is_in_order(text: [Int], starts: [Int]) -> Bool {
     every a in 0..b { precedes(text, starts[a], starts[b]) }
   }
 }
+
+// For bytes, `precedes` is the usual `<`.
+proof fn precedes_is_less(text: [u8], i: Int, j: Int) {
+  require i <= text.size and precedes(ints(text), i, j)
+  decreases text.size - i
+  claim text[i..] < text[j..]
+
+  if i < text.size and text[i] == text[j] {
+    precedes_is_less(text, i + 1, j + 1)
+    less_past(text[i..], text[j..], 1)
+  } else {
+    less_past(text[i..], text[j..], 0)
+  }
+}
+
+proof fn bytes_are_sorted(text: [u8], order: [Int]) {
+  require has_each_start(order, text.size) and is_in_order(ints(text), order)
+  claim is_suffix_order(text, order)
+
+  prove every b in 0..order.size {
+    every a in 0..b { text[order[a]..] < text[order[b]..] }
+  } by {
+    precedes_is_less(text, order[a], order[b])
+  }
+}
