@@ -8,6 +8,7 @@ pub module
 import ./internal/division
 import ./internal/index { Index, Reference }
 import ./internal/member { Member }
+import ./internal/rules { greedy_pieces, items_of }
 
 // A part of a member: either :copied(stretch), or :literals(bytes) that the reference has nowhere.
 pub type Piece = division.Piece
@@ -136,7 +137,17 @@ pub fn Collection.slice(self, id: Int, start: Int, end: Int) -> List<u8> fails P
 }
 
 // Returns the pieces that a member is stored as, in order, or none if it's stored plainly.
-pub fn Collection.pieces(self, id: Int) -> List<Piece>? fails Problem { @member(id).pieces() }
+pub fn Collection.pieces(self, id: Int) -> List<Piece>? fails Problem {
+  claim succeeds == (0 <= id < @count())
+  claim if succeeds and result is some(pieces) { pieces == greedy_pieces(@reference, @added()[id]) }
+
+  // Whatever "greedy" means, the pieces spell out the member.
+  claim if succeeds and result is some(pieces) {
+    pieces.flat_map(piece => items_of(piece, @reference)) == @added()[id]
+  }
+
+  @member(id).pieces()
+}
 
 // Whether a member is stored as its own bytes, which it is if its pieces would take more room.
 pub fn Collection.is_plain(self, id: Int) -> Bool fails Problem { @member(id) is :plain(_) }

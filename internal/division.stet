@@ -2,6 +2,7 @@
 
 import ./index { Index, Reference }
 import ./numbers { Numbers }
+import ./rules { fits, first_piece, greedy_pieces, size_of }
 
 pub type Piece = copied(Stretch) | literals(List<u8>)
 
@@ -15,11 +16,26 @@ pub type Division {
   ends: Numbers = Numbers.new(),
   sources: Numbers = Numbers.new(),
   literals: List<u8> = [],
-  pub readonly sequence: ProofOnly<List<u8>> = proof_only([]),  // This takes no room.
+  // These two take no room.
+  pub readonly sequence: ProofOnly<List<u8>> = proof_only([]),
+  pub readonly pushed: ProofOnly<List<Piece>> = proof_only([]),
 }
   // The pieces spell out the sequence that was divided.
   claim @sources.size() == @ends.size() and @length() == @sequence.size
   claim every piece in 0..@ends.size() { @spells(piece) }
+
+  // The tables hold the pieces that were pushed.
+  claim @pushed.size == @ends.size() and every i, piece in @pushed { @holds(i, piece) }
+
+spec fn Division.holds(self, i: Int, piece: Piece) -> Bool {
+  require 0 <= i < @ends.size() == @sources.size()
+
+  (source, start, end) = (@sources.at(i), @start_of(i), @ends.at(i))
+  size_of(piece) == end - start and match piece {
+    :copied(stretch) => source == stretch.start < stretch.end <= @reference.size
+    :literals(run) => source >= @reference.size and appears_at(@sequence, run, start)
+  }
+}
 
 // Whether a piece's part of the sequence is what's found at its source.
 spec fn Division.spells(self, piece: Int) -> Bool {
@@ -40,13 +56,18 @@ pub fn divide(index: Index, sequence: [u8], budget: Size) -> Division? {
     done.reference == index.reference and done.sequence == sequence
   }
 
-  claim if result is some(done) { done.stored_size() <= budget }
+  spec greedy = greedy_pieces(index.reference, sequence)
+  claim if result is some(done) { done.pushed == greedy and done.stored_size() <= budget }
 
   var division = Division { reference: index.reference }
   while division.length() < sequence.size {
     invariant division.sequence.is_prefix_of(sequence) and division.reference == index.reference
+    invariant greedy
+      == division.pushed + greedy_pieces(index.reference, sequence[division.length()..])
 
     rest = sequence[division.length()..]
+    spec before = division.pushed
+    spec piece = first_piece(index.reference, rest)
     if index.best_start(rest) is some(start) {
       // Measuring the match here means that reading back doesn't depend on the search being right.
       division.push_copy(start, index.reference[start..].common_prefix(rest).size)
@@ -54,6 +75,8 @@ pub fn divide(index: Index, sequence: [u8], budget: Size) -> Division? {
       division.push_literals(rest[..1 + index.count_absent(rest[1..])])
     }
 
+    prove division.pushed == before + [piece]
+    prove sequence[division.length()..] == rest[size_of(piece)..]
     if division.stored_size() > budget { return none }
   }
 
@@ -64,21 +87,24 @@ pub fn divide(index: Index, sequence: [u8], budget: Size) -> Division? {
 }
 
 fn Division.push_copy(edit self, start: Size, size: Size) {
-  require start + size <= @reference.size
+  require size > 0 and start + size <= @reference.size
   claim @sequence == old @sequence + @reference[start..start + size]
+  claim @pushed == old @pushed + [Piece.copied(Stretch { start, end: start + size })]
 
   @ends.push(@length() + size)
   @sources.push(start)
   @sequence = proof_only(@sequence + @reference[start..start + size])
+  @pushed = proof_only(@pushed + [Piece.copied(Stretch { start, end: start + size })])
 }
 
 fn Division.push_literals(edit self, bytes: [u8]) {
-  claim @sequence == old @sequence + bytes
+  claim @sequence == old @sequence + bytes and @pushed == old @pushed + [Piece.literals(bytes)]
 
   @ends.push(@length() + bytes.size)
   @sources.push(@reference.size + @literals.size)
   @literals.extend(bytes)
   @sequence = proof_only(@sequence + bytes)
+  @pushed = proof_only(@pushed + [Piece.literals(bytes)])
 }
 
 // The bytes that it holds.
@@ -120,6 +146,7 @@ pub fn Division.slice(self, start: Size, end: Size) -> List<u8> {
 }
 
 pub fn Division.pieces(self) -> List<Piece> {
+  claim result == @pushed
   claim result.size == @ends.size()
   claim every i, piece in result {
     match piece {

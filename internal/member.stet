@@ -2,6 +2,7 @@
 
 import ./division { Division, Piece, divide }
 import ./index { Index, Reference }
+import ./rules { fits, greedy_pieces }
 
 pub type Member = plain(List<u8>) | divided(Division)
 
@@ -13,9 +14,12 @@ pub spec fn Member.sequence(self) -> [u8] {
   }
 }
 
-// Whether all that the member copies, if anything, is from this reference.
+// Whether the member is stored as the rules say that it should be, against this reference.
 pub spec fn Member.is_against(self, reference: Reference) -> Bool {
-  if self is :divided(division) { division.reference == reference }
+  fits(@sequence())
+    and if self is :divided(division) {
+      division.reference == reference and division.pushed == greedy_pieces(reference, @sequence())
+    }
 }
 
 pub fn Member.new(index: Index, sequence: [u8]) -> Member {

@@ -2,6 +2,8 @@
 // and it calls none of the package's code, so a slip in that code can't change what's claimed of
 // it.
 
+import ./division { Piece, Stretch }
+
 // The number of items at the beginning of the text that match the reference from this start on.
 pub spec fn match_size(reference: [u8], start: Int, text: [u8]) -> Int {
   opaque
@@ -26,4 +28,76 @@ pub spec fn is_best_start(reference: [u8], start: Int, text: [u8]) -> Bool {
     and every later in start..reference.size {
       match_size(reference, later, text) <= match_size(reference, start, text)
     }
+}
+
+// The start of the longest match among the first few starts, and the earliest on a tie.
+spec fn best_among(reference: [u8], count: Int, text: [u8]) -> Int {
+  opaque
+
+  require 0 < count <= reference.size
+  claim 0 <= result < count
+  claim every other in 0..count {
+    match_size(reference, other, text) + Int(other < result) <= match_size(reference, result, text)
+  }
+
+  if count == 1 { return 0 }
+  best = best_among(reference, count - 1, text)
+  if match_size(reference, count - 1, text) > match_size(reference, best, text) {
+    count - 1
+  } else {
+    best
+  }
+}
+
+// The items that a piece stands for.
+pub spec fn items_of(piece: Piece, reference: [u8]) -> [u8] {
+  match piece {
+    :copied(stretch) => reference.slice(stretch.start, stretch.end) else []
+    :literals(run) => run
+  }
+}
+
+pub spec fn size_of(piece: Piece) -> Int {
+  match piece {
+    :copied(stretch) => stretch.end - stretch.start
+    :literals(run) => run.size
+  }
+}
+
+// Whether a program could hold these items. A proof's own lists have no limit.
+pub spec fn fits(items: [u8]) -> Bool { items.size <= Size.max_items() }
+
+// The piece that a text begins with: its best match, or else all its first items that the reference
+// has nowhere.
+pub spec fn first_piece(reference: [u8], text: [u8]) -> Piece {
+  opaque
+
+  require fits(reference) and fits(text) and text.size > 0
+  claim 0 < size_of(result) <= text.size and items_of(result, reference) == text[..size_of(result)]
+  claim match result {
+    :copied(stretch) => is_best_start(reference, stretch.start, text)
+      and size_of(result) == match_size(reference, stretch.start, text)
+    :literals(run) => (every item in run { not reference.has(item) })
+      and (run.size == text.size or reference.has(text[run.size]))
+  }
+
+  found = reference.find(text[0])
+    else return :literals(text[..text.find_where(item => reference.has(item)) else text.size])
+
+  prove match_size(reference, found, text) > 0
+  start = best_among(reference, reference.size, text)
+  :copied(Stretch { start, end: start + match_size(reference, start, text) })
+}
+
+// The greedy division of a sequence.
+pub spec fn greedy_pieces(reference: [u8], sequence: [u8]) -> [Piece] {
+  opaque
+
+  require fits(reference) and fits(sequence)
+  decreases sequence.size
+  claim result.flat_map(piece => items_of(piece, reference)) == sequence
+
+  if sequence.is_empty() { return [] }
+  piece = first_piece(reference, sequence)
+  [piece] + greedy_pieces(reference, sequence[size_of(piece)..])
 }
