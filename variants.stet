@@ -8,7 +8,7 @@ pub module
 import ./internal/division
 import ./internal/index { Index, Reference }
 import ./internal/member { Member }
-import ./internal/rules { greedy_pieces, items_of }
+import ./internal/rules { greedy_pieces, items_of, size_if_divided }
 
 // A part of a member: either :copied(stretch), or :literals(bytes) that the reference has nowhere.
 pub type Piece = division.Piece
@@ -139,6 +139,7 @@ pub fn Collection.slice(self, id: Int, start: Int, end: Int) -> List<u8> fails P
 // Returns the pieces that a member is stored as, in order, or none if it's stored plainly.
 pub fn Collection.pieces(self, id: Int) -> List<Piece>? fails Problem {
   claim succeeds == (0 <= id < @count())
+  claim if succeeds { (result is none) == @is_plain(id) }
   claim if succeeds and result is some(pieces) { pieces == greedy_pieces(@reference, @added()[id]) }
 
   // Whatever "greedy" means, the pieces spell out the member.
@@ -150,11 +151,21 @@ pub fn Collection.pieces(self, id: Int) -> List<Piece>? fails Problem {
 }
 
 // Whether a member is stored as its own bytes, which it is if its pieces would take more room.
-pub fn Collection.is_plain(self, id: Int) -> Bool fails Problem { @member(id) is :plain(_) }
+pub fn Collection.is_plain(self, id: Int) -> Bool fails Problem {
+  claim succeeds == (0 <= id < @count())
+  claim if succeeds {
+    result == (@added()[id].size < size_if_divided(@reference, @added()[id]))
+  }
+
+  @member(id) is :plain(_)
+}
 
 // The bytes that a member's data takes, in the form that it's stored in.
 pub fn Collection.stored_size(self, id: Int) -> Int fails Problem {
   claim if 0 <= id < @count() { succeeds and result <= @added()[id].size } else { fails }
+  claim if succeeds {
+    result == min(@added()[id].size, size_if_divided(@reference, @added()[id]))
+  }
 
   @member(id).stored_size()
 }

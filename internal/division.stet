@@ -1,8 +1,12 @@
 // A sequence that's divided into stretches copied from a reference, and runs of literals.
 
+part proofs/sizes
+
 import ./index { Index, Reference }
 import ./numbers { Numbers }
-import ./rules { fits, first_piece, greedy_pieces, size_of }
+import ./rules {
+  divided_size, ends_of, first_piece, greedy_pieces, literal_count, size_of, sources_of, table_size,
+}
 
 pub type Piece = copied(Stretch) | literals(List<u8>)
 
@@ -26,6 +30,8 @@ pub type Division {
 
   // The tables hold the pieces that were pushed.
   claim @pushed.size == @ends.size() and every i, piece in @pushed { @holds(i, piece) }
+  claim @ends.values() == ends_of(@pushed) and @sources.values() == sources_of(@reference, @pushed)
+  claim @literals.size == literal_count(@pushed)
 
 spec fn Division.holds(self, i: Int, piece: Piece) -> Bool {
   require 0 <= i < @ends.size() == @sources.size()
@@ -58,6 +64,7 @@ pub fn divide(index: Index, sequence: [u8], budget: Size) -> Division? {
 
   spec greedy = greedy_pieces(index.reference, sequence)
   claim if result is some(done) { done.pushed == greedy and done.stored_size() <= budget }
+  claim (result is none) == (divided_size(index.reference, greedy) > budget)
 
   var division = Division { reference: index.reference }
   while division.length() < sequence.size {
@@ -77,6 +84,11 @@ pub fn divide(index: Index, sequence: [u8], budget: Size) -> Division? {
 
     prove division.pushed == before + [piece]
     prove sequence[division.length()..] == rest[size_of(piece)..]
+    proof size_never_falls(
+      index.reference,
+      division.pushed,
+      greedy_pieces(index.reference, rest[size_of(piece)..]),
+    )
     if division.stored_size() > budget { return none }
   }
 
@@ -91,6 +103,7 @@ fn Division.push_copy(edit self, start: Size, size: Size) {
   claim @sequence == old @sequence + @reference[start..start + size]
   claim @pushed == old @pushed + [Piece.copied(Stretch { start, end: start + size })]
 
+  proof one_more_piece(@reference, @pushed, :copied(Stretch { start, end: start + size }))
   @ends.push(@length() + size)
   @sources.push(start)
   @sequence = proof_only(@sequence + @reference[start..start + size])
@@ -100,6 +113,7 @@ fn Division.push_copy(edit self, start: Size, size: Size) {
 fn Division.push_literals(edit self, bytes: [u8]) {
   claim @sequence == old @sequence + bytes and @pushed == old @pushed + [Piece.literals(bytes)]
 
+  proof one_more_piece(@reference, @pushed, :literals(bytes))
   @ends.push(@length() + bytes.size)
   @sources.push(@reference.size + @literals.size)
   @literals.extend(bytes)
@@ -109,6 +123,8 @@ fn Division.push_literals(edit self, bytes: [u8]) {
 
 // The bytes that it holds.
 pub fn Division.stored_size(self) -> Int {
+  claim result == divided_size(@reference, @pushed)
+
   @ends.stored_size() + @sources.stored_size() + @literals.size
 }
 

@@ -2,7 +2,7 @@
 
 import ./division { Division, Piece, divide }
 import ./index { Index, Reference }
-import ./rules { fits, greedy_pieces }
+import ./rules { fits, greedy_pieces, size_if_divided }
 
 pub type Member = plain(List<u8>) | divided(Division)
 
@@ -16,10 +16,11 @@ pub spec fn Member.sequence(self) -> [u8] {
 
 // Whether the member is stored as the rules say that it should be, against this reference.
 pub spec fn Member.is_against(self, reference: Reference) -> Bool {
-  fits(@sequence())
-    and if self is :divided(division) {
-      division.reference == reference and division.pushed == greedy_pieces(reference, @sequence())
-    }
+  fits(@sequence()) and match self {
+    :plain(bytes) => bytes.size < size_if_divided(reference, bytes)
+    :divided(division) => division.reference == reference
+      and division.pushed == greedy_pieces(reference, division.sequence)
+  }
 }
 
 pub fn Member.new(index: Index, sequence: [u8]) -> Member {

@@ -3,7 +3,16 @@
 
 must only panic explicitly
 
+import ./rules { table_size }
+
 pub type Numbers { cells: Cells }
+  // The cells are never wider than they have to be.
+  claim match @cells {
+    :of8(_) => true
+    :of16(cells) => cells.any(cell => cell >= 1 << 8)
+    :of32(cells) => cells.any(cell => cell >= 1 << 16)
+    :of64(cells) => cells.any(cell => cell >= 1 << 32)
+  }
 
 type Cells = of8(List<u8>) | of16(List<u16>) | of32(List<u32>) | of64(List<Size>)
 
@@ -48,6 +57,8 @@ pub inline fn Numbers.at(self, index: Int) -> Size {
 
 // The bytes that the numbers take.
 pub fn Numbers.stored_size(self) -> Int {
+  claim result == table_size(@values())
+
   match @cells {
     :of8(cells) => cells.size
     :of16(cells) => 2 * cells.size

@@ -101,3 +101,44 @@ pub spec fn greedy_pieces(reference: [u8], sequence: [u8]) -> [Piece] {
   piece = first_piece(reference, sequence)
   [piece] + greedy_pieces(reference, sequence[size_of(piece)..])
 }
+
+// The bytes that a table takes, with each number as wide as its largest needs.
+pub spec fn table_size(numbers: [Int]) -> Int {
+  if numbers.all(number => number <= 0xff) { return numbers.size }
+  if numbers.all(number => number <= 0xffff) { return 2 * numbers.size }
+  if numbers.all(number => number <= 0xffff_ffff) { return 4 * numbers.size }
+  8 * numbers.size
+}
+
+pub spec fn literal_count(pieces: [Piece]) -> Int {
+  claim result >= 0
+
+  pieces.sum(piece => if piece is :literals(run) { run.size } else { 0 })
+}
+
+// Where each piece ends in the sequence.
+pub spec fn ends_of(pieces: [Piece]) -> [Int] {
+  range_list(0, pieces.size).map(i => pieces[..i + 1].sum(piece => size_of(piece)))
+}
+
+// Where each piece's items are found, counting through the reference and then the literals.
+pub spec fn sources_of(reference: [u8], pieces: [Piece]) -> [Int] {
+  range_list(0, pieces.size).map(i => match pieces[i] {
+    :copied(stretch) => Int(stretch.start)
+    :literals(_) => reference.size + literal_count(pieces[..i])
+  })
+}
+
+// The bytes that pieces take: two numbers for each piece, and a byte for each literal.
+pub spec fn divided_size(reference: [u8], pieces: [Piece]) -> Int {
+  opaque
+
+  table_size(ends_of(pieces)) + table_size(sources_of(reference, pieces)) + literal_count(pieces)
+}
+
+// The bytes that a sequence would take if it were divided, whether it is or not.
+pub spec fn size_if_divided(reference: [u8], sequence: [u8]) -> Int {
+  require fits(reference) and fits(sequence)
+
+  divided_size(reference, greedy_pieces(reference, sequence))
+}
