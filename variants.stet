@@ -67,6 +67,8 @@ pub fn Collection.count(self) -> Size {
 pub fn Collection.add(edit self, sequence: [u8]) -> ignorable Size {
   claim @added() == (old self).added() + [sequence] and result == (old self).count()
   claim @reference == old @reference
+  claim never panics except ["deep recursion"]
+  claim terminates
 
   index = @index.take() else Index.new(@reference)
   @members.push(Member.new(index, sequence))
@@ -78,6 +80,8 @@ pub fn Collection.add(edit self, sequence: [u8]) -> ignorable Size {
 // and only one member is unpacked at a time.
 pub fn Collection.switch_reference(edit self, reference: [u8]) {
   claim @added() == (old self).added() and @reference == reference
+  claim never panics except ["deep recursion"]
+  claim terminates
 
   @drop_index()  // Otherwise there would be two at once.
   index = Index.new(Frozen.of(copy reference))
@@ -101,6 +105,8 @@ pub fn Collection.total_size(self) -> Int {
 // The number of bytes that a member reads back as.
 pub fn Collection.length(self, id: Int) -> Size fails Problem {
   claim if 0 <= id < @count() { succeeds and result == @added()[id].size } else { fails }
+  claim never panics
+  claim terminates
 
   @member(id).length()
 }
@@ -109,6 +115,7 @@ pub fn Collection.length(self, id: Int) -> Size fails Problem {
 pub fn Collection.read(self, id: Int) -> List<u8> fails Problem {
   claim if 0 <= id < @count() { succeeds and result == @added()[id] } else { fails }
   claim never panics
+  claim terminates
 
   @slice(id, 0, @length(id))
 }
@@ -118,6 +125,7 @@ pub fn Collection.at(self, id: Int, position: Int) -> u8 fails Problem {
   claim succeeds == (0 <= id < @count() and 0 <= position < @added()[id].size)
   claim if succeeds { result == @added()[id][position] }
   claim never panics
+  claim terminates
 
   member = @member(id)
   length = member.length()
@@ -130,6 +138,7 @@ pub fn Collection.slice(self, id: Int, start: Int, end: Int) -> List<u8> fails P
   claim succeeds == (0 <= id < @count() and 0 <= start <= end <= @added()[id].size)
   claim if succeeds { result == @added()[id][start..end] }
   claim never panics
+  claim terminates
 
   member = @member(id)
   check_range(start, end, member.length())
@@ -147,6 +156,9 @@ pub fn Collection.pieces(self, id: Int) -> List<Piece>? fails Problem {
     pieces.flat_map(piece => items_of(piece, @reference)) == @added()[id]
   }
 
+  claim never panics
+  claim terminates
+
   @member(id).pieces()
 }
 
@@ -157,6 +169,9 @@ pub fn Collection.is_plain(self, id: Int) -> Bool fails Problem {
     result == (@added()[id].size < size_if_divided(@reference, @added()[id]))
   }
 
+  claim never panics
+  claim terminates
+
   @member(id) is :plain(_)
 }
 
@@ -166,6 +181,9 @@ pub fn Collection.stored_size(self, id: Int) -> Int fails Problem {
   claim if succeeds {
     result == min(@added()[id].size, size_if_divided(@reference, @added()[id]))
   }
+
+  claim never panics
+  claim terminates
 
   @member(id).stored_size()
 }
@@ -182,6 +200,9 @@ pub fn Collection.members_copying(self, start: Int, end: Int) -> List<Size> fail
           and any piece in pieces { piece is :copied(s) and s.start <= start < end <= s.end })
     }
   }
+
+  claim never panics
+  claim terminates
 
   check_range(start, end, @reference.size)
   if start == end { return [] }
@@ -200,6 +221,9 @@ pub fn Collection.members_copying_any_of(self, start: Int, end: Int) -> List<Siz
         })
     }
   }
+
+  claim never panics
+  claim terminates
 
   check_range(start, end, @reference.size)
   if start == end { return [] }

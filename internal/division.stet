@@ -65,12 +65,15 @@ pub fn divide(index: Index, sequence: [u8], budget: Size) -> Division? {
   spec greedy = greedy_pieces(index.reference, sequence)
   claim if result is some(done) { done.pushed == greedy and done.stored_size() <= budget }
   claim (result is none) == (divided_size(index.reference, greedy) > budget)
+  claim never panics
+  claim terminates
 
   var division = Division { reference: index.reference }
   while division.length() < sequence.size {
     invariant division.sequence.is_prefix_of(sequence) and division.reference == index.reference
     invariant greedy
       == division.pushed + greedy_pieces(index.reference, sequence[division.length()..])
+    decreases sequence.size - division.length()
 
     rest = sequence[division.length()..]
     spec before = division.pushed
@@ -215,10 +218,16 @@ fn Division.piece_at(self, position: Size) -> Size {
 
 // Where a piece starts in the sequence.
 fn Division.start_of(self, piece: Int) -> Size {
+  require 0 <= piece <= @ends.size()
+  claim never panics
+
   if piece == 0 { 0 } else { @ends.at(piece - 1) }
 }
 
 fn Division.source_end(self, piece: Int) -> Int {
+  require 0 <= piece < @ends.size()
+  claim never panics
+
   @sources.at(piece) + (@ends.at(piece) - @start_of(piece))
 }
 
