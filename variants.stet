@@ -8,7 +8,7 @@ pub module
 import ./internal/division
 import ./internal/index { Index, Reference }
 import ./internal/member { Member }
-import ./internal/rules { greedy_pieces, items_of, size_if_divided }
+import ./internal/rules { greedy_pieces, is_index_size, items_of, size_if_divided }
 
 // A part of a member: either :copied(stretch), or :literals(bytes) that the reference has nowhere.
 pub type Piece = division.Piece
@@ -92,13 +92,20 @@ pub fn Collection.switch_reference(edit self, reference: [u8]) {
 
 // Frees the search index, for when there's nothing more to add. A later `add` builds it again.
 pub fn Collection.drop_index(edit self) {
-  claim @added() == (old self).added() and @reference == old @reference
+  claim @added() == (old self).added() and @reference == old @reference and @index is none
 
   @index = none
 }
 
 // The bytes of data that the collection holds: the reference, the members and the index, if any.
 pub fn Collection.total_size(self) -> Int {
+  spec without_index = @reference.size + @members.sum(member => member.stored_size())
+  claim if @index is none {
+    result == without_index
+  } else {
+    is_index_size(@reference, result - without_index)
+  }
+
   @reference.size + @members.sum(member => member.stored_size()) + (@index?.stored_size() else 0)
 }
 

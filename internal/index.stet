@@ -3,7 +3,7 @@
 part proofs/search
 
 import ./minima { Minima }
-import ./rules { is_best_start, match_size }
+import ./rules { is_best_start, is_index_size, match_size, table_size }
 import ./suffixes { is_suffix_order }
 
 // The bytes of a reference, which its index and all that's divided against it share.
@@ -29,7 +29,13 @@ pub fn Index.new(reference: Reference) -> Index {
   Index { reference, order: Minima.new(suffixes.sorted(reference)), has_byte }
 }
 
-pub fn Index.stored_size(self) -> Int { @order.stored_size() }
+pub fn Index.stored_size(self) -> Int {
+  claim is_index_size(@reference, result)
+
+  prove @reference.is_empty() or @order.numbers().values().has(@reference.size - 1)
+  prove table_size(@order.numbers().values()) == table_size(range_list(0, @reference.size))
+  @order.stored_size()
+}
 
 // Counts the bytes at the beginning of the text that the reference has nowhere.
 pub fn Index.count_absent(self, text: [u8]) -> Size {

@@ -1,6 +1,7 @@
 // Finds the least number in any range of a list, in logarithmic time and a fifteenth more room.
 
 import ./numbers { Numbers }
+import ./rules { table_size }
 
 const group_size = 16
 
@@ -84,7 +85,13 @@ pub fn Minima.least(self, start: Size, end: Size) -> Size {
   panic("the last level is shorter than a group")
 }
 
-pub fn Minima.stored_size(self) -> Int { @levels.sum(level => level.stored_size()) }
+pub fn Minima.stored_size(self) -> Int {
+  spec list_size = table_size(@numbers().values())
+  claim list_size <= result <= list_size + list_size / 15
+
+  proof levels_shrink(self, @levels.size)
+  @levels.sum(level => level.stored_size())
+}
 
 fn scan(numbers: Numbers, start: Int, end: Int, least_so_far: Size) -> Size {
   proved require 0 <= start <= end <= numbers.size()
@@ -115,4 +122,28 @@ proof fn least_of_groups(level: [Int], below: [Int], start: Int, end: Int) {
     least_of_groups(level, below, start, end - 1)
     least_of_parts(below, start * group_size, (end - 1) * group_size, end * group_size)
   }
+}
+
+// Each level is at most a sixteenth of the one before, since its numbers are no wider.
+proof fn levels_shrink(minima: Minima, count: Int) {
+  spec total = minima.levels[..count].sum(level => table_size(level.values()))
+  spec list_size = table_size(minima.levels[0].values())
+
+  require 0 < count <= minima.levels.size
+  decreases count
+
+  claim list_size <= total
+    and 15 * total + table_size(minima.levels[count - 1].values()) <= 16 * list_size
+
+  if count > 1 {
+    levels_shrink(minima, count - 1)
+    level_shrinks(minima.levels[count - 1].values(), minima.levels[count - 2].values())
+  }
+}
+
+proof fn level_shrinks(level: [Int], below: [Int]) {
+  require sums_up(level, below)
+  claim 16 * table_size(level) <= table_size(below)
+
+  prove every group, least in level { least <= below[group * group_size] }
 }

@@ -110,6 +110,13 @@ pub spec fn table_size(numbers: [Int]) -> Int {
   8 * numbers.size
 }
 
+// Whether a search index may take this many bytes: a number for each position of the reference, and
+// at most a fifteenth more.
+pub spec fn is_index_size(reference: [u8], size: Int) -> Bool {
+  positions = table_size(range_list(0, reference.size))
+  positions <= size <= positions + positions / 15
+}
+
 pub spec fn literal_count(pieces: [Piece]) -> Int {
   claim result >= 0
 
