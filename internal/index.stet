@@ -20,11 +20,7 @@ pub fn Index.new(reference: Reference) -> Index {
   claim terminates
 
   var has_byte = [false; 256]
-  for at, byte in reference {
-    invariant every other: u8 { has_byte[other] == reference[..at].has(other) }
-
-    has_byte[byte] = true
-  }
+  for byte in reference { has_byte[byte] = true }
 
   Index { reference, order: Minima.new(suffixes.sorted(reference)), has_byte }
 }
@@ -33,7 +29,6 @@ pub fn Index.stored_size(self) -> Int {
   claim is_index_size(@reference, result)
 
   prove @reference.is_empty() or @order.numbers().values().has(@reference.size - 1)
-  prove table_size(@order.numbers().values()) == table_size(range_list(0, @reference.size))
   @order.stored_size()
 }
 

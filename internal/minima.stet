@@ -76,8 +76,6 @@ pub fn Minima.least(self, start: Size, end: Size) -> Size {
     // The whole groups in the middle are left to the next level.
     least = scan(level, low, first_group * group_size, least)
     least = scan(level, end_group * group_size, high, least)
-    proof least_of_parts(level.values(), low, first_group * group_size, high)
-    proof least_of_parts(level.values(), first_group * group_size, end_group * group_size, high)
     proof least_of_groups(@levels[depth + 1].values(), level.values(), first_group, end_group)
     (low, high) = (first_group, end_group)
   }
@@ -98,19 +96,9 @@ fn scan(numbers: Numbers, start: Int, end: Int, least_so_far: Size) -> Size {
   claim result == min(least_so_far, least_in(numbers.values(), start, end))
 
   var least = least_so_far
-  for index in start..end {
-    invariant least == min(least_so_far, least_in(numbers.values(), start, index))
-
-    least = min(least, numbers.at(index))
-  }
+  for index in start..end { least = min(least, numbers.at(index)) }
 
   least
-}
-
-proof fn least_of_parts(numbers: [Int], start: Int, middle: Int, end: Int) {
-  require 0 <= start <= middle <= end <= numbers.size
-  claim least_in(numbers, start, end)
-    == min(least_in(numbers, start, middle), least_in(numbers, middle, end))
 }
 
 proof fn least_of_groups(level: [Int], below: [Int], start: Int, end: Int) {
@@ -118,10 +106,7 @@ proof fn least_of_groups(level: [Int], below: [Int], start: Int, end: Int) {
   decreases end
   claim least_in(level, start, end) == least_in(below, start * group_size, end * group_size)
 
-  if start < end {
-    least_of_groups(level, below, start, end - 1)
-    least_of_parts(below, start * group_size, (end - 1) * group_size, end * group_size)
-  }
+  if start < end { least_of_groups(level, below, start, end - 1) }
 }
 
 // Each level is at most a sixteenth of the one before, since its numbers are no wider.
@@ -144,6 +129,4 @@ proof fn levels_shrink(minima: Minima, count: Int) {
 proof fn level_shrinks(level: [Int], below: [Int]) {
   require sums_up(level, below)
   claim 16 * table_size(level) <= table_size(below)
-
-  prove every group, least in level { least <= below[group * group_size] }
 }

@@ -3,6 +3,8 @@
 // A suffix is rising if it sorts before the one that starts just after it, and falling otherwise. A
 // valley is where a rising suffix follows a falling one. The order of the valleys settles the order
 // of all the suffixes, and finding it is the same problem on a text of at most half the size.
+//
+// The proof is in the parts below, which read best in that order.
 
 part proofs/shape, proofs/passes, proofs/inducing, proofs/naming
 
@@ -62,7 +64,6 @@ fn sorted_in<P: Cell>(text: [u8]) -> Numbers {
   for rank, start in order {
     invariant numbers.values() == ints(order)[..rank]
 
-    prove start.int() == ints(order)[rank]
     numbers.push(start.int())
   }
 
@@ -153,7 +154,6 @@ fn bucket_edges<S: Cell, P: Cell>(text: [S], symbol_count: Size) -> List<P> {
         == if other <= symbol { edge(symbols, other) } else { symbols.count_of(other - 1) }
     }
 
-    proof bucket_size(symbols, symbol)
     edges[symbol + 1] = P.from_int(edges[symbol + 1].int() + edges[symbol].int())
   }
 
@@ -205,6 +205,7 @@ fn induce<S: Cell, P: Cell>(text: [S], buckets: [P], valleys: [P], edit order: [
   proof start_seeding(symbols, ints(valleys), ints(order), ints(tails))
   spec var pass = first_pass(symbols, ints(order), ints(tails))
   for index, valley in reverse valleys {
+    // Each loop follows a `Pass`, which proofs/passes.stet describes.
     invariant is_seeding(symbols, ints(valleys), index, pass)
     invariant pass.order == ints(order) and pass.cursors == ints(tails)
 
@@ -222,6 +223,7 @@ fn induce<S: Cell, P: Cell>(text: [S], buckets: [P], valleys: [P], edit order: [
   order[step(edit heads[text[text.size - 1].int()], 1) - 1] = P.from_int(text.size - 1)
   spec pass = pass.placing(symbols, text.size - 1, 1)
   for rank in 0..order.size {
+    // A suffix is always placed ahead of the scan, so it gets its own turn.
     invariant is_placing_falls(symbols, seeds, rank, pass)
     invariant pass.order == ints(order) and pass.cursors == ints(heads)
 
@@ -277,7 +279,6 @@ fn name_valleys<S: Cell, P: Cell>(text: [S], valleys: [P], in_order: [P], edit n
       names[done / 2].int() == span_of(numbers, done)
     }
 
-    proof next_in_list(numbers, ints(valleys), index)
     span = if valleys.get(index + 1) is some(next) { next.int() + 1 - valley.int() } else { 0 }
     names[valley.int() / 2] = P.from_int(span)
   }

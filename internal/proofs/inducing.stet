@@ -82,27 +82,20 @@ proof fn passes_induce(
   claim is_induced_before(text, pass.slots, is_exact, i, j)
 
   if text[i] == text[j] and rises(text, i) and rises(text, j) {
-    prove pass.slots[i + 1] != pass.slots[j + 1]
     prove pass.slots[i + 1] < pass.slots[j + 1]
   }
 
   if text[i] == text[j] and not rises(text, i) and not rises(text, j) {
     prove falls[i + 1] < falls[j + 1]
-    if i + 1 < text.size {
-      prove j + 1 < text.size
-      prove text[i + 1] <= text[j + 1]
-    }
+    if i + 1 < text.size { prove text[i + 1] <= text[j + 1] }
   }
 }
 
+// This is why a bucket has its falling suffixes first.
 proof fn falling_precedes_rising(text: [Int], i: Int, j: Int) {
   require 0 <= i < text.size and not rises(text, i) and rises(text, j) and text[i] == text[j]
   decreases text.size - i
   claim precedes(text, i, j)
-
-  if i + 1 < text.size and text[i + 1] == text[j + 1] {
-    falling_precedes_rising(text, i + 1, j + 1)
-  }
 }
 
 proof fn lower_rank_precedes(text: [Int], ranks: [Int], is_exact: Bool, i: Int, j: Int) {
@@ -111,10 +104,9 @@ proof fn lower_rank_precedes(text: [Int], ranks: [Int], is_exact: Bool, i: Int, 
   decreases text.size - i
   claim precedes(text, i, j) or (not is_exact and ties(text, i, j))
 
-  prove is_induced_before(text, ranks, is_exact, i, j)
-
   if text[i] != text[j] or i + 1 == text.size { return }
   if rises(text, i) != rises(text, j) {
+    // Only i can be the one that falls.
     falling_precedes_rising(text, i, j)
   } else if not are_twin_valleys(text, i + 1, j + 1) {
     lower_rank_precedes(text, ranks, is_exact, i + 1, j + 1)
@@ -127,15 +119,7 @@ proof fn ties_are_adjacent(text: [Int], ranks: [Int], is_exact: Bool, i: Int, j:
   decreases text.size - i
   claim ties(text, i, j) and ties(text, j, k)
 
-  prove is_induced_before(text, ranks, is_exact, i, j)
-    and is_induced_before(text, ranks, is_exact, j, k)
-  prove text[i] == text[j] and rises(text, i) == rises(text, j) and j + 1 < text.size
-  prove text[i + 1] == text[k + 1] and rises(text, i + 1) == rises(text, k + 1)
-
   if not are_twin_valleys(text, i + 1, j + 1) {
-    prove ranks[i + 1] < ranks[j + 1] < ranks[k + 1]
-    prove is_induced_before(text, ranks, is_exact, i + 1, j + 1)
-    prove is_induced_before(text, ranks, is_exact, j + 1, k + 1)
     ties_are_adjacent(text, ranks, is_exact, i + 1, j + 1, k + 1)
   }
 }

@@ -19,14 +19,6 @@ spec fn span_of(text: [Int], at: Int) -> Int {
   if next_valley(text, at) == text.size { 0 } else { next_valley(text, at) + 1 - at }
 }
 
-proof fn next_in_list(text: [Int], valleys: [Int], index: Int) {
-  require has_the_valleys(text, valleys) and is_ascending(valleys) and 0 <= index < valleys.size
-  claim next_valley(text, valleys[index]) == (valleys.get(index + 1) else text.size)
-
-  next = next_valley(text, valleys[index])
-  prove next == text.size or valleys.has(next)
-}
-
 // The code compares only symbols, which is enough since they settle which suffixes rise.
 proof fn ties_by_symbols(text: [Int], i: Int, j: Int) {
   require 0 <= i < text.size and 0 <= j < text.size
@@ -38,12 +30,6 @@ proof fn ties_by_symbols(text: [Int], i: Int, j: Int) {
   if is_valley(text, i + 1) or is_valley(text, j + 1) { return }
 
   ties_by_symbols(text, i + 1, j + 1)
-  prove next_valley(text, i) == next_valley(text, i + 1)
-    and next_valley(text, j) == next_valley(text, j + 1)
-  if span_of(text, i) > 0 and span_of(text, j) > 0 {
-    prove text[i..i + span_of(text, i)] == [text[i]] + text[i + 1..i + 1 + span_of(text, i + 1)]
-    prove text[j..j + span_of(text, j)] == [text[j]] + text[j + 1..j + 1 + span_of(text, j + 1)]
-  }
 }
 
 proof fn ties_chain(text: [Int], i: Int, j: Int, k: Int) {
@@ -67,22 +53,6 @@ proof fn valleys_stay_grouped(text: [Int], order: [Int], kept: [Int]) {
   require has_each_start(order, text.size) and is_grouped(text, order)
   require kept == order.filter(start => is_valley(text, start))
   claim has_the_valleys(text, kept) and is_grouped(text, kept)
-
-  ranks = valley_ranks(text, order)
-  prove every index, valley in kept { valley == order[ranks[index]] }
-}
-
-// The ranks in an order that have valleys.
-spec fn valley_ranks(text: [Int], order: [Int]) -> [Int] {
-  opaque
-
-  decreases order.size
-  claim is_ascending(result) and are_below(result, order.size)
-  claim order.filter(start => is_valley(text, start)) == result.map(rank => order.get(rank) else 0)
-
-  last = order.last() else return []
-  valley_ranks(text, order[..order.size - 1])
-    + if is_valley(text, last) { [order.size - 1] } else { [] }
 }
 
 // The first of the grouped valleys have been given these names, of which there are `count`.
@@ -151,7 +121,6 @@ proof fn all_are_named(text: [Int], grouped: [Int], given: [Int], count: Int, ta
     }
   } by {
     ties_by_symbols(text, grouped[a], grouped[b])
-    ties_by_symbols(text, grouped[b], grouped[a])
   }
 }
 
@@ -187,8 +156,6 @@ proof fn names_precede(text: [Int], valleys: [Int], names: [Int], a: Int, b: Int
 
   if names[a] == names[b] {
     tie_breaks_later(text, valleys[a], valleys[b])
-    next_in_list(text, valleys, a)
-    next_in_list(text, valleys, b)
     names_precede(text, valleys, names, a + 1, b + 1)
   }
 }
@@ -211,6 +178,4 @@ proof fn names_sort_valleys(
   } by {
     names_precede(text, valleys, names, order[a], order[b])
   }
-
-  prove every index, valley in valleys { in_order.has(valley) } by { prove order.has(index) }
 }

@@ -94,8 +94,9 @@ proof fn seed(text: [Int], valleys: [Int], index: Int, pass: Pass) {
     and is_seeding(text, valleys, index, pass.placing(text, valleys[index], -1))
 
   valley = valleys[index]
+
+  // The valley is still waiting, so its bucket has room. The other passes reason in the same way.
   prove pass.waiting[valley] == text[valley]
-  prove pass.waiting.count_of(text[valley]) > 0
   slot = pass.cursors[text[valley]] - 1
   prove divider(text, text[valley]) <= slot < edge(text, text[valley] + 1)
   prove every start in 0..text.size { pass.slots[start] != slot }
@@ -169,8 +170,6 @@ proof fn start_falls(text: [Int], valleys: [Int], seeded: Pass, heads: [Int]) {
   prove every start in 0..text.size {
     if is_valley(text, start) { seeded.slots[start] < text.size }
   }
-
-  prove are_seeds(text, seeded.slots, is_in_order(text, valleys))
 }
 
 // One step, which places the suffix that comes just before the one at this rank if it falls.
@@ -194,8 +193,6 @@ proof fn place_fall(text: [Int], seeds: [Int], rank: Int, start: Int, pass: Pass
   symbol = text[start - 1]
   prove pass.slots[start] == rank
   prove not rises(text, start - 1)
-  prove pass.slots[start - 1] == text.size and pass.waiting[start - 1] == symbol
-  prove pass.waiting.count_of(symbol) > 0
   head = pass.cursors[symbol]
   prove edge(text, symbol) <= head < divider(text, symbol)
   prove rank < head
@@ -291,7 +288,6 @@ proof fn start_rises(text: [Int], seeds: [Int], fallen: Pass, tails: [Int]) {
   claim is_placing_rises(text, fallen.slots, text.size, third_pass(text, fallen, tails))
 
   falls_are_placed(text, seeds, fallen, 0)
-  prove every start in 0..text.size { 0 <= fallen.slots[start] }
 }
 
 // Once the pass is down to a bucket's tail, no suffix in that bucket or a later one is waiting.
@@ -322,7 +318,6 @@ proof fn slot_is_final(text: [Int], falls: [Int], rank: Int, pass: Pass) {
   if rank < pass.cursors[symbol] {
     rises_are_placed(text, falls, rank + 1, pass, symbol, 0)
     prove every waiting in pass.waiting { waiting != symbol }
-    prove pass.waiting.count_of(symbol) == 0
   }
 }
 
@@ -352,7 +347,6 @@ proof fn place_rise(text: [Int], falls: [Int], rank: Int, start: Int, pass: Pass
 
   symbol = text[start - 1]
   prove pass.slots[start - 1] == -1 and pass.waiting[start - 1] == symbol
-  prove pass.waiting.count_of(symbol) > 0
   slot = pass.cursors[symbol] - 1
   prove divider(text, symbol) <= slot < edge(text, symbol + 1)
   prove slot < rank

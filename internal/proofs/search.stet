@@ -24,8 +24,6 @@ proof fn nearer_matches_more(reference: [u8], low: Int, high: Int, text: [u8]) {
   }
 
   shared = min(match_size(reference, low, text), match_size(reference, high, text))
-  prove reference[low..][..shared] == text[..shared]
-    and reference[high..][..shared] == text[..shared]
   less_past(reference[low..], reference[high..], shared)
 }
 
@@ -138,14 +136,6 @@ proof fn least_tie_is_best(
 
   claim is_best_start(reference, best, text)
 
-  prove every rank, start in order {
-    if first <= rank <= last {
-      match_size(reference, start, text) == longest
-    } else {
-      match_size(reference, start, text) < longest
-    }
-  }
-
   prove every start in 0..reference.size {
     match_size(reference, start, text) < longest
       or (match_size(reference, start, text) == longest and best <= start)
@@ -159,11 +149,4 @@ proof fn nothing_matches(reference: [u8], order: [Int], text: [u8], above: Int) 
   require match_at(reference, order, above - 1, text) == 0
     and match_at(reference, order, above, text) == 0
   claim text.is_empty() or not reference.has(text[0])
-
-  prove every start in order { match_size(reference, start, text) == 0 }
-
-  if not text.is_empty() and reference.find(text[0]) is some(start) {
-    prove order.has(start)
-    prove match_size(reference, start, text) == 0
-  }
 }

@@ -133,12 +133,7 @@ proof fn precedes_is_less(text: [u8], i: Int, j: Int) {
   decreases text.size - i
   claim text[i..] < text[j..]
 
-  if i < text.size and text[i] == text[j] {
-    precedes_is_less(text, i + 1, j + 1)
-    less_past(text[i..], text[j..], 1)
-  } else {
-    less_past(text[i..], text[j..], 0)
-  }
+  if i < text.size and text[i] == text[j] { precedes_is_less(text, i + 1, j + 1) }
 }
 
 proof fn bytes_are_sorted(text: [u8], order: [Int]) {

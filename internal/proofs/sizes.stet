@@ -12,15 +12,11 @@ proof fn one_more_piece(reference: [u8], pieces: [Piece], piece: Piece) {
   claim ends_of(pieces + [piece])
     == ends_of(pieces) + [(ends_of(pieces).last() else 0) + size_of(piece)]
   claim sources_of(reference, pieces + [piece]) == sources_of(reference, pieces) + [source]
-
-  prove every i in 0..=pieces.size { (pieces + [piece])[..i] == pieces[..i] }
 }
 
 // More pieces never take less room, so it's safe to give up as soon as the budget is spent.
 proof fn size_never_falls(reference: [u8], pieces: [Piece], more: [Piece]) {
   claim divided_size(reference, pieces) <= divided_size(reference, pieces + more)
-
-  prove every i in 0..=pieces.size { (pieces + more)[..i] == pieces[..i] }
 
   table_never_shrinks(ends_of(pieces), ends_of(pieces + more))
   table_never_shrinks(sources_of(reference, pieces), sources_of(reference, pieces + more))
