@@ -38,7 +38,7 @@ pub type Collection {
   members: List<Member> = [],
   index: Index? = none,  // Only adding needs it, and it's several times the size of the reference.
 }
-  // A switch leaves nothing behind on the old reference.
+  // Each member is stored as the rules say, and a switch leaves nothing on the old reference.
   claim every member in @members { member.is_against(@reference) }
   claim if @index is some(index) { index.reference == @reference }
 
@@ -55,7 +55,11 @@ pub fn Collection.new(reference: [u8]) -> Collection {
   Collection { reference: Frozen.of(copy reference) }
 }
 
-pub fn Collection.reference(self) -> [u8] { @reference }
+pub fn Collection.reference(self) -> [u8] {
+  claim result == @reference
+
+  @reference
+}
 
 // The number of members. Their ids are 0..count().
 pub fn Collection.count(self) -> Size {
@@ -86,6 +90,8 @@ pub fn Collection.switch_reference(edit self, reference: [u8]) {
 
   @drop_index()  // Otherwise there would be two at once.
   index = Index.new(Frozen.of(copy reference))
+
+  // This can't panic, even for want of stack, so it doesn't leave only some members switched.
   for edit member in @members { member = Member.new(index, member.slice(0, member.length())) }
   @reference = index.reference
   @index = index

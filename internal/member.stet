@@ -26,6 +26,7 @@ pub spec fn Member.is_against(self, reference: Reference) -> Bool {
 pub fn Member.new(index: Index, sequence: [u8]) -> Member {
   claim result.is_against(index.reference) and result.sequence() == sequence
   claim result.stored_size() <= sequence.size
+  claim never panics
 
   division = divide(index, sequence, budget: sequence.size)
   match take division {

@@ -1,6 +1,5 @@
-// The rules of SPEC.md and NOTES.md, in the words that the claims use. None of this is ever run,
-// and it calls none of the package's code, so a slip in that code can't change what's claimed of
-// it.
+// The rules of SPEC.md and NOTES.md, in the words that the claims use. None of this ever runs, and
+// it calls none of the package's code, so a slip in the code can't change the rules too.
 
 import ./division { Piece, Stretch }
 
