@@ -13,6 +13,8 @@
 4. A member is stored plainly exactly when that's smaller, so it never takes more room than its own items.
 5. When I ask who copies a range of the reference, I'm told every member that does, and no other.
 6. A bad id, position or range is refused, and never answered with other items.
+7. Reading a slice or a position doesn't unpack the rest of the member.
+8. Whatever bytes I give them, adding and switching finish without a panic, so I'm never left with a collection that's half switched.
 
 ## Other rules
 - Nobody copies an empty range, so both calls return no members for one.

@@ -47,14 +47,27 @@ The first `add` builds a search index, in linear time. It's a little over four t
 test/full_size.stet stores 2,000 genomes of 1 MB, with 100 changes each. Those 2 GB take 3.4 MB, or 7.7 MB with the index. On one core, adding them all or switching their reference took about 0.4 s, reading 100 bytes took under 0.1 µs, and asking who copies a range took 0.6 ms.
 
 ## What's proved
-- A whole member, a slice or a position reads back exactly as it was added, whatever is added later and however often the reference is switched. Those reads never panic, and are refused exactly when the id, position or range is bad.
-- No member's stored size is more than its length.
+These hold for any reference and any members, whatever is added later and however often the reference is switched. The claims are in variants.stet. They use the definitions in internal/rules.stet, which call none of the package's code.
+- A whole member, a slice or a position reads back exactly as it was added. Each call is refused exactly when its id, position or range is bad.
+- A member's `pieces`, literals included, spell it out.
+- Each copied stretch is the longest match at that point, and the earliest on a tie. A literal is a byte that the reference has nowhere, and literals in a row make one piece. The suffix sort and the search are proved too, for references of any size, so nothing is left to a check at run time.
+- A member is stored plainly exactly when it's shorter than its pieces would be, counted as "Room and time" says. Its `stored_size` is the lesser of the two, so it's never more than its length.
 - The two `members_copying` calls list exactly the members whose `pieces` have such a stretch, in order and once each.
+- `total_size` is the reference, plus each member's stored size, plus the index if there is one. The index counts as one number for each position of the reference, and at most a fifteenth more.
+- `add`, `switch_reference` and each call that takes an id or a range finish without a panic.
+- Reading a slice takes a number of steps that's limited by its own length, however long the member is, and reading one position takes at most 100.
+
+## Where the proofs stop
+- Any call can run out of memory. A switch holds the new index and one unpacked member as it works.
+- The sort that builds the index calls itself, and isn't proved to fit on the stack. Each level has at most half the text of the one above, so there are under 50. A switch builds the index before it changes any member.
+- The sizes are counts of the data in the lists, and not measurements of memory. They leave out bookkeeping and spare capacity.
+- The limits on steps rest on Stet's model of a step, which is about one turn of a loop or 16 bytes copied. The proofs assume nothing else about this package's code.
+- `total_size` adds up its parts with a check for overflow at run time.
 
 ## What's only tested
-The first two are compared with a slow, obvious model, on short words and on generated sequences, additions and switches.
-- In a member's `pieces`, each stretch is the longest match and the earliest on a tie, and literals are only bytes that the reference doesn't have.
-- A member is stored plainly only if that's smaller, and its stored size is counted as described above.
-- `add` and `switch_reference` finish without a panic. The index checks its own bounds as it runs.
+- Which `Problem` a refusal gives, and its message.
+- The index's exact size, within the bounds above.
 
-No test has a reference of over 4 GiB. The wider sort that one would get is tested on short texts.
+The tests also compare the package with a slow, obvious model, which shares nothing with the proofs' definitions. They do that on short words, on generated sequences, additions and switches, and on references of up to 70,000 bytes, on both sides of where positions take two bytes and four. test/full_size.stet checks some members' pieces against a 1 MB reference, by searching it directly.
+
+The times in "Room and time" are only measured, and so is the linear time to build the index. No test has a reference of over 4 GiB. The wider sort that one would get is proved, and is tested on short texts.
