@@ -50,21 +50,21 @@ test/full_size.stet stores 2,000 genomes of 1 MB, with 100 changes each. Those 2
 These hold for any reference and any members, whatever is added later and however often the reference is switched. The claims are in variants.stet. They use the definitions in internal/rules.stet, which call none of the package's code.
 - A whole member, a slice or a position reads back exactly as it was added. Each call is refused exactly when its id, position or range is bad.
 - A member's `pieces`, literals included, spell it out.
-- Each copied stretch is the longest match at that point, and the earliest on a tie. A literal is a byte that the reference has nowhere, and literals in a row make one piece. The suffix sort and the search are proved too, for references of any size, so nothing is left to a check at run time.
+- Each copied stretch is the longest match at that point, and the earliest on a tie. A literal is a byte that the reference has nowhere, and literals in a row make one piece. The suffix sort and the search are proved too, for references of any size.
 - A member is stored plainly exactly when it's shorter than its pieces would be, counted as "Room and time" says. Its `stored_size` is the lesser of the two, so it's never more than its length.
 - The two `members_copying` calls list exactly the members whose `pieces` have such a stretch, in order and once each.
 - `total_size` is the reference, plus each member's stored size, plus the index if there is one. The index counts as one number for each position of the reference, and at most a fifteenth more.
 - `add`, `switch_reference` and each call that takes an id or a range finish without a panic.
-- Reading a slice takes a number of steps that's limited by its own length, however long the member is, and reading one position takes at most 100.
 
 ## Where the proofs stop
+They assume nothing about this package's own functions.
 - Any call can run out of memory. A switch holds the new index and one unpacked member as it works.
 - The sort that builds the index calls itself, and isn't proved to fit on the stack. Each level has at most half the text of the one above, so there are under 50. A switch builds the index before it changes any member.
 - The sizes are counts of the data in the lists, and not measurements of memory. They leave out bookkeeping and spare capacity.
-- The limits on steps rest on Stet's model of a step, which is about one turn of a loop or 16 bytes copied. The proofs assume nothing else about this package's code.
-- `total_size` adds up its parts with a check for overflow at run time.
+- `total_size` adds up its parts with a check for overflow at run time. Other checks stay in the built code too, and `stet add` counts them, but the proofs show that they never fail in `add`, `switch_reference` or a call that takes an id or a range.
 
 ## What's only tested
+- A slice or a position is read without unpacking the rest. test/full_size.stet checks that it takes under a tenth of the time that a whole member does.
 - Which `Problem` a refusal gives, and its message.
 - The index's exact size, within the bounds above.
 

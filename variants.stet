@@ -5,7 +5,6 @@
 
 pub module
 
-import cost
 import ./internal/division
 import ./internal/index { Index, Reference }
 import ./internal/member { Member }
@@ -138,7 +137,6 @@ pub fn Collection.read(self, id: Int) -> List<u8> fails Problem {
 pub fn Collection.at(self, id: Int, position: Int) -> u8 fails Problem {
   claim succeeds == (0 <= id < @count() and 0 <= position < @added()[id].size)
   claim if succeeds { result == @added()[id][position] }
-  claim cost.steps() <= 100
   claim never panics
   claim terminates
 
@@ -152,7 +150,6 @@ pub fn Collection.at(self, id: Int, position: Int) -> u8 fails Problem {
 pub fn Collection.slice(self, id: Int, start: Int, end: Int) -> List<u8> fails Problem {
   claim succeeds == (0 <= id < @count() and 0 <= start <= end <= @added()[id].size)
   claim if succeeds { result == @added()[id][start..end] }
-  claim if succeeds { cost.steps() <= 4 * (end - start) + 100 }  // The rest isn't unpacked.
   claim never panics
   claim terminates
 

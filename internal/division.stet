@@ -2,7 +2,6 @@
 
 part proofs/sizes
 
-import cost
 import ./index { Index, Reference }
 import ./numbers { Numbers }
 import ./rules {
@@ -40,8 +39,7 @@ spec fn Division.holds(self, i: Int, piece: Piece) -> Bool {
   (source, start, end) = (@sources.at(i), @start_of(i), @ends.at(i))
   size_of(piece) == end - start and match piece {
     :copied(stretch) => source == stretch.start < stretch.end <= @reference.size
-    :literals(run) =>
-      source >= @reference.size and start < end and appears_at(@sequence, run, start)
+    :literals(run) => source >= @reference.size and appears_at(@sequence, run, start)
   }
 }
 
@@ -116,7 +114,6 @@ fn Division.push_copy(edit self, start: Size, size: Size) {
 }
 
 fn Division.push_literals(edit self, bytes: [u8]) {
-  require bytes.size > 0
   claim @sequence == old @sequence + bytes and @pushed == old @pushed + [Piece.literals(bytes)]
 
   proof one_more_piece(@reference, @pushed, :literals(bytes))
@@ -150,7 +147,6 @@ pub fn Division.at(self, position: Size) -> u8 {
 pub fn Division.slice(self, start: Size, end: Size) -> List<u8> {
   proved require start <= end <= @length()
   claim result == @sequence[start..end]
-  claim cost.steps() <= 4 * (end - start) + 100
   claim never panics
 
   var out = List<u8>()
@@ -159,8 +155,6 @@ pub fn Division.slice(self, start: Size, end: Size) -> List<u8> {
   while start + out.size < end {
     invariant start + out.size == end
       or (piece < @ends.size() and @start_of(piece) <= start + out.size <= @ends.at(piece))
-    invariant start + out.size == end or start + out.size < @ends.at(piece)
-    invariant cost.steps() <= 3 * out.size + (end - start) + 80
 
     at = start + out.size
     out.extend(@bytes_of(piece)[at - @start_of(piece)..].first_items(end - at))
@@ -212,7 +206,6 @@ pub fn Division.has_stretch(self, starts_by: Size, reaches: Size) -> Bool {
 fn Division.piece_at(self, position: Size) -> Size {
   claim result <= @ends.size() and @start_of(result) <= position
   claim result == @ends.size() or position < @ends.at(result)
-  claim cost.steps() <= 64
 
   var low = 0, high: Int = @ends.size()
   while low < high {

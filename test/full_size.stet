@@ -90,6 +90,30 @@ fn check_members(collection: Collection, original: [u8], alphabet: [u8]) {
   }
 }
 
+// The best of several tries, so that a busy machine doesn't matter. Each is long enough to measure.
+fn best_time<E>(work: fn() fails E) -> Duration fails E {
+  var best = 1h
+  for _ in 0..10 {
+    start = Clock.monotonic()
+    for _ in 0..200 { work() }
+    best = min(best, Clock.monotonic() - start)
+  }
+
+  best
+}
+
+// Unpacking the member, or all of it up to the slice, would take about as long as reading it whole.
+fn check_direct_access(collection: Collection, id: Int) {
+  end = collection.length(id)
+  whole = best_time(() => check(collection.read(id).size == end, "a member has its length"))
+  parts = best_time(() => {
+    slice = collection.slice(id, end - slice_size, end)
+    check(slice.last() == collection.at(id, end - 1), "a slice and a position agree")
+  })
+
+  check(parts * 10 < whole, "a slice or a position is read without unpacking the rest")
+}
+
 fn run(title: Str, original: [u8], alphabet: [u8]) {
   Console.print("{member_count} {title} of {reference_size} bytes, with {changes} changes each")
   var collection = Collection.new(original), rng = random.new(0)
@@ -106,6 +130,7 @@ fn run(title: Str, original: [u8], alphabet: [u8]) {
   index_size = with_index - collection.total_size()
   check(4 * reference_size < index_size <= 4 * reference_size * 16 / 15, "the index's size")
 
+  check_direct_access(collection, 1)
   timed("read a million slices of {slice_size} bytes", () => {
     for _ in 0..1_000_000 {
       start = rng.below(reference_size / 2)
