@@ -1,4 +1,5 @@
 import random
+import tasks
 import ./internal/model
 import ./internal/samples { mutated, repetitive }
 
@@ -272,4 +273,16 @@ test "without its index, a collection holds just the reference and its members' 
 
   later = collection.add("lazy dog")
   expect collection.pieces(later) == [copied(35, 43)]
+}
+
+// The sizes above are only counts, so this has the runtime measure the memory that's really held.
+test "50 MB of near-identical members are added, switched and read in 2 MB of memory" {
+  var rng = random.new(0)
+  reference = rng.bytes(50_000)
+  tasks.isolated(limits: tasks.Limits { memory: 2_000_000 }, () => {
+    var collection = Collection.new(reference)
+    for seed in 0..1000 { collection.add(near(u8(seed % 256), reference)) }
+    collection.switch_reference(near(1, reference))
+    for id in 0..1000 { expect collection.read(id) == near(u8(id % 256), reference) }
+  })
 }
