@@ -64,7 +64,7 @@ They assume nothing about this package's own functions.
 - `total_size` adds up its parts with a check for overflow at run time. Other checks stay in the built code too, and `stet add` counts them, but the proofs show that they never fail in `add`, `switch_reference` or a call that takes an id or a range.
 
 ## What's only tested
-- A slice or a position is read without unpacking the rest. test/full_size.stet checks that it takes under a tenth of the time that a whole member does.
+- A slice or a position is read without unpacking the rest. test/full_size.stet checks that it takes under a tenth of the time that a whole member does, whether that's divided or plain, and under a hundredth for a member of 50,000 pieces.
 - Members really share the reference, and a switch unpacks one at a time. A test adds, switches and reads 50 MB of members under a memory limit of 2 MB.
 - Which `Problem` a refusal gives, and its message.
 - The index's exact size, within the bounds above.

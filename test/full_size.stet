@@ -103,7 +103,7 @@ fn best_time<E>(work: fn() fails E) -> Duration fails E {
 }
 
 // Unpacking the member, or all of it up to the slice, would take about as long as reading it whole.
-fn check_direct_access(collection: Collection, id: Int) {
+fn check_direct_access(collection: Collection, id: Int, times_faster: Int) {
   end = collection.length(id)
   whole = best_time(() => check(collection.read(id).size == end, "a member has its length"))
   parts = best_time(() => {
@@ -111,7 +111,17 @@ fn check_direct_access(collection: Collection, id: Int) {
     check(slice.last() == collection.at(id, end - 1), "a slice and a position agree")
   })
 
-  check(parts * 10 < whole, "a slice or a position is read without unpacking the rest")
+  check(parts * times_faster < whole, "a slice or a position is read without unpacking the rest")
+}
+
+// With this many pieces, even stepping over the ones before a slice would take too long.
+fn check_many_pieces(genome: [u8]) {
+  var collection = Collection.new(genome), sequence = copy genome
+  for position in 0..sequence.size by 40 { sequence[position] = 'N' }
+  id = collection.add(sequence)
+  check(collection.pieces(id)?.size == 50_000, "each N is a piece, and so is what follows it")
+  check(collection.read(id) == sequence, "a member of many pieces reads back")
+  check_direct_access(collection, id, times_faster: 100)
 }
 
 fn run(title: Str, original: [u8], alphabet: [u8]) {
@@ -130,7 +140,7 @@ fn run(title: Str, original: [u8], alphabet: [u8]) {
   index_size = with_index - collection.total_size()
   check(4 * reference_size < index_size <= 4 * reference_size * 16 / 15, "the index's size")
 
-  check_direct_access(collection, 1)
+  check_direct_access(collection, 1, times_faster: 10)
   timed("read a million slices of {slice_size} bytes", () => {
     for _ in 0..1_000_000 {
       start = rng.below(reference_size / 2)
@@ -154,10 +164,13 @@ fn run(title: Str, original: [u8], alphabet: [u8]) {
   timed("add an unrelated sequence", () => { collection.add(unrelated) })
   check(collection.is_plain(member_count), "an unrelated sequence is stored plainly")
   check(collection.read(member_count) == unrelated, "a plain member reads back")
+  check_direct_access(collection, member_count, times_faster: 10)
 }
 
 fn main() {
   var rng = random.new(-1)
-  run("genomes", random_sequence(edit rng, reference_size, "ACGT"), "ACGTN")
+  genome = random_sequence(edit rng, reference_size, "ACGT")
+  check_many_pieces(genome)
+  run("genomes", genome, "ACGTN")
   run("device dumps", device_dump(edit rng), List.filled_by(256, byte => u8(byte)))
 }
