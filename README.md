@@ -66,6 +66,7 @@ They assume nothing about this package's own functions.
 ## What's only tested
 - A slice or a position is read without unpacking the rest. test/full_size.stet checks that it takes under a tenth of the time that a whole member does, whether that's divided or plain, and under a hundredth for a member of 50,000 pieces.
 - Members really share the reference, and a switch unpacks one at a time. A test adds, switches and reads 50 MB of members under a memory limit of 2 MB.
+- A later `add` uses the index that's there. test/full_size.stet checks that 200 of them take less time than the first.
 - Which `Problem` a refusal gives, and its message.
 - The index's exact size, within the bounds above.
 

@@ -124,6 +124,16 @@ fn check_many_pieces(genome: [u8]) {
   check_direct_access(collection, id, times_faster: 100)
 }
 
+// Only the first addition pays for the index, so it takes longer than 200 later ones together.
+fn check_index_is_reused(reference: [u8]) {
+  var collection = Collection.new(reference)
+  start = Clock.monotonic()
+  collection.add(reference[..slice_size])
+  first = Clock.monotonic() - start
+  later = best_time(() => { collection.add(reference[..slice_size]) })
+  check(later < first, "adding doesn't build the index again")
+}
+
 fn run(title: Str, original: [u8], alphabet: [u8]) {
   Console.print("{member_count} {title} of {reference_size} bytes, with {changes} changes each")
   var collection = Collection.new(original), rng = random.new(0)
@@ -171,6 +181,7 @@ fn main() {
   var rng = random.new(-1)
   genome = random_sequence(edit rng, reference_size, "ACGT")
   check_many_pieces(genome)
+  check_index_is_reused(genome[..100_000])
   run("genomes", genome, "ACGTN")
   run("device dumps", device_dump(edit rng), List.filled_by(256, byte => u8(byte)))
 }
