@@ -48,7 +48,8 @@ test/full_size.stet stores 2,000 genomes of 1 MB, with 100 changes each. Those 2
 
 ## What's proved
 These hold for any reference and any members, whatever is added later and however often the reference is switched. The claims are in variants.stet. They use the definitions in internal/rules.stet, which call none of the package's code.
-- A whole member, a slice or a position reads back exactly as it was added. Each call is refused exactly when its id, position or range is bad.
+- A whole member, a slice or a position reads back exactly as it was added.
+- Each call is refused exactly when its id, position or range is bad. The `Problem` says which, and gives the bad value, with the true length for a position or a range. If the id is bad too, it names the id.
 - A member's `pieces`, literals included, spell it out.
 - Each copied stretch is the longest match at that point, and the earliest on a tie. A literal is a byte that the reference has nowhere, and literals in a row make one piece. The suffix sort and the search are proved too, for references of any size.
 - A member is stored plainly exactly when it's shorter than its pieces would be, counted as "Room and time" says. Its `stored_size` is the lesser of the two, so it's never more than its length.
@@ -67,7 +68,7 @@ They assume nothing about this package's own functions.
 - A slice or a position is read without unpacking the rest. test/full_size.stet checks that it takes under a tenth of the time that a whole member does, whether that's divided or plain, and under a hundredth for a member of 50,000 pieces.
 - Members really share the reference, and a switch unpacks one at a time. A test adds, switches and reads 50 MB of members under a memory limit of 2 MB.
 - A later `add` uses the index that's there. test/full_size.stet checks that 200 of them take less time than the first.
-- Which `Problem` a refusal gives, and its message.
+- The wording of a `Problem`'s message.
 - The index's exact size, within the bounds above.
 
 The tests also compare the package with a slow, obvious model, which shares nothing with the proofs' definitions. They do that on short words, on generated sequences, additions and switches, and on references of up to 70,000 bytes, on both sides of where positions take two bytes and four. test/full_size.stet checks some members' pieces against a 1 MB reference, by searching it directly.

@@ -118,6 +118,7 @@ pub fn Collection.total_size(self) -> Int {
 // The number of bytes that a member reads back as.
 pub fn Collection.length(self, id: Int) -> Size fails Problem {
   claim if 0 <= id < @count() { succeeds and result == @added()[id].size } else { fails }
+  claim if fails problem { problem == :no_member(id) }
   claim never panics
   claim terminates
 
@@ -127,6 +128,7 @@ pub fn Collection.length(self, id: Int) -> Size fails Problem {
 // Reads a whole member.
 pub fn Collection.read(self, id: Int) -> List<u8> fails Problem {
   claim if 0 <= id < @count() { succeeds and result == @added()[id] } else { fails }
+  claim if fails problem { problem == :no_member(id) }
   claim never panics
   claim terminates
 
@@ -137,6 +139,15 @@ pub fn Collection.read(self, id: Int) -> List<u8> fails Problem {
 pub fn Collection.at(self, id: Int, position: Int) -> u8 fails Problem {
   claim succeeds == (0 <= id < @count() and 0 <= position < @added()[id].size)
   claim if succeeds { result == @added()[id][position] }
+  claim if fails problem {
+    problem
+      == if 0 <= id < @count() {
+        :bad_position(BadPosition { position, length: @added()[id].size })
+      } else {
+        :no_member(id)
+      }
+  }
+
   claim never panics
   claim terminates
 
@@ -150,6 +161,15 @@ pub fn Collection.at(self, id: Int, position: Int) -> u8 fails Problem {
 pub fn Collection.slice(self, id: Int, start: Int, end: Int) -> List<u8> fails Problem {
   claim succeeds == (0 <= id < @count() and 0 <= start <= end <= @added()[id].size)
   claim if succeeds { result == @added()[id][start..end] }
+  claim if fails problem {
+    problem
+      == if 0 <= id < @count() {
+        :bad_range(BadRange { start, end, length: @added()[id].size })
+      } else {
+        :no_member(id)
+      }
+  }
+
   claim never panics
   claim terminates
 
@@ -169,6 +189,7 @@ pub fn Collection.pieces(self, id: Int) -> List<Piece>? fails Problem {
     pieces.flat_map(piece => items_of(piece, @reference)) == @added()[id]
   }
 
+  claim if fails problem { problem == :no_member(id) }
   claim never panics
   claim terminates
 
@@ -182,6 +203,7 @@ pub fn Collection.is_plain(self, id: Int) -> Bool fails Problem {
     result == (@added()[id].size < size_if_divided(@reference, @added()[id]))
   }
 
+  claim if fails problem { problem == :no_member(id) }
   claim never panics
   claim terminates
 
@@ -195,6 +217,7 @@ pub fn Collection.stored_size(self, id: Int) -> Int fails Problem {
     result == min(@added()[id].size, size_if_divided(@reference, @added()[id]))
   }
 
+  claim if fails problem { problem == :no_member(id) }
   claim never panics
   claim terminates
 
@@ -212,6 +235,10 @@ pub fn Collection.members_copying(self, start: Int, end: Int) -> List<Size> fail
         == (@pieces(id) is some(pieces)
           and any piece in pieces { piece is :copied(s) and s.start <= start < end <= s.end })
     }
+  }
+
+  claim if fails problem {
+    problem == :bad_range(BadRange { start, end, length: @reference.size })
   }
 
   claim never panics
@@ -233,6 +260,10 @@ pub fn Collection.members_copying_any_of(self, start: Int, end: Int) -> List<Siz
           piece is :copied(s) and start < end and s.start < end and start < s.end
         })
     }
+  }
+
+  claim if fails problem {
+    problem == :bad_range(BadRange { start, end, length: @reference.size })
   }
 
   claim never panics
