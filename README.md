@@ -35,16 +35,16 @@ Ids and positions count from 0, and a range includes its start but not its end. 
 | `switch_reference(reference)` | Stores every member again, against another reference. |
 | `pieces(id)`, `is_plain(id)` | Say how a member is stored. A plain member has no pieces. |
 | `stored_size(id)`, `total_size()` | Count the bytes of data that a member or the collection holds. |
-| `drop_index()` | Frees the search index. A later `add` builds it again. |
+| `drop_index()` | Frees the search index. A later `add` or `switch_reference` builds one again. |
 
 The two `members_copying` calls are about how members are stored, and aren't a search of their contents. A plain member copies nothing, and a stretch that the reference has twice is copied from the earlier place.
 
 ## Room and time
 A piece is one copied stretch or one run of literals. It takes two numbers, of 1, 2, 4 or 8 bytes each, whichever holds the member's largest, and each literal takes a byte. A member is stored plainly if its length is less than that total. Either form also has 100 to 150 bytes of bookkeeping, which the sizes leave out.
 
-The first `add` builds a search index, in linear time. It's a little over four times the size of a reference of 64 KiB to 4 GiB, and building it briefly takes about twice that. Reading never needs it. A slice takes a binary search of the member's pieces, and asking who copies a range scans all the members' pieces. A collection lives in memory, and isn't saved.
+The first `add` builds a search index, in linear time, and so does each `switch_reference`. It's kept until `drop_index`, and is a little over four times the size of a reference of more than 64 KiB, up to 4 GiB. Building it briefly takes 8 to 20 times the size of the reference, and 11 to 15 times for a genome or random bytes. Reading never needs it. A slice takes a binary search of the member's pieces, and asking who copies a range scans all the members' pieces. A collection lives in memory, and isn't saved.
 
-test/full_size.stet stores 2,000 genomes of 1 MB, with 100 changes each. Those 2 GB take 3.4 MB, or 7.7 MB with the index. On one core, adding them all or switching their reference took about 0.4 s, reading 100 bytes took under 0.1 µs, and asking who copies a range took 0.6 ms.
+test/full_size.stet stores 2,000 genomes of 1 MB, with 100 changes each. Those 2 GB take 3.4 MB, or 7.7 MB with the index. In a release build on one core, adding them all or switching their reference took about 0.4 s, reading 100 bytes took under 0.1 µs, and asking who copies a range took 0.6 ms.
 
 ## What's proved
 These hold for any reference and any members, whatever is added later and however often the reference is switched. The claims are in variants.stet. They use the definitions in internal/rules.stet, which call none of the package's code.
@@ -59,7 +59,7 @@ These hold for any reference and any members, whatever is added later and howeve
 
 ## Where the proofs stop
 They assume nothing about this package's own functions.
-- Any call can run out of memory. A switch holds the new index and one unpacked member as it works.
+- Any call can run out of memory. A switch holds the new index and one unpacked member as it works, and each member that's unlike the new reference becomes plain. So a switch to an unrelated reference needs room for all the members at full length.
 - The sort that builds the index calls itself, and isn't proved to fit on the stack. Each level has at most half the text of the one above, so there are under 50. A switch builds the index before it changes any member.
 - The sizes are counts of the data in the lists, and not measurements of memory. They leave out bookkeeping and spare capacity.
 - `total_size` adds up its parts with a check for overflow at run time. Other checks stay in the built code too, and `stet add` counts them, but the proofs show that they never fail in `add`, `switch_reference` or a call that takes an id or a range.
@@ -73,4 +73,4 @@ They assume nothing about this package's own functions.
 
 The tests also compare the package with a slow, obvious model, which shares nothing with the proofs' definitions. They do that on short words, on generated sequences, additions and switches, and on references of up to 70,000 bytes, on both sides of where positions take two bytes and four. test/full_size.stet checks some members' pieces against a 1 MB reference, by searching it directly.
 
-The times in "Room and time" are only measured, and so is the linear time to build the index. No test has a reference of over 4 GiB. The wider sort that one would get is proved, and is tested on short texts.
+The times in "Room and time" are only measured, and so are the bookkeeping, the linear time to build the index and the memory that building it takes. No test has a reference of over 4 GiB. The wider sort that one would get is proved, and is tested on short texts.

@@ -96,7 +96,7 @@ pub fn Collection.switch_reference(edit self, reference: [u8]) {
   @index = index
 }
 
-// Frees the search index, for when there's nothing more to add. A later `add` builds it again.
+// Frees the search index, for when there's nothing more to add. Adding or switching builds another.
 pub fn Collection.drop_index(edit self) {
   claim @added() == (old self).added() and @reference == old @reference and @index is none
 

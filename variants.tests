@@ -275,6 +275,13 @@ test "without its index, a collection holds just the reference and its members' 
   expect collection.pieces(later) == [copied(35, 43)]
 }
 
+test "a switch leaves an index, even if the last one was dropped" {
+  var collection = Collection.new("abc")
+  collection.drop_index()
+  collection.switch_reference(pangram)
+  expect collection.total_size() == 43 + (43 + 2)
+}
+
 // The sizes above are only counts, so this has the runtime measure the memory that's really held.
 test "50 MB of near-identical members are added, switched and read in 2 MB of memory" {
   var rng = random.new(0)
