@@ -146,6 +146,21 @@ test "a member copies only the place that it's stored from, and a plain one copi
   expect collection.members_copying_any_of(5, 9).is_empty()
 }
 
+// NOTES.md asks the owner about this. A byte that the reference has must be copied, one at a time.
+test "one N in the reference makes a member with a long run of them plain, and so unlisted" {
+  var rng = random.new(0)
+  genome = List.filled_by(100_000, _ => "ACGT".bytes[rng.below(4)])
+  var collection = Collection.new(genome)
+  id = collection.add(concat([genome[..87_500], List.filled(12_500, u8('N'))]))
+  expect collection.stored_size(id) < 13_000 and collection.members_copying(0, 87_500) == [id]
+
+  collection.switch_reference(genome + ['N'])
+  expect collection.is_plain(id) and collection.members_copying_any_of(0, 87_500).is_empty()
+
+  collection.switch_reference(genome + List.filled(1000, u8('N')))
+  expect collection.stored_size(id) < 200 and collection.members_copying(0, 87_500) == [id]
+}
+
 test "a range that isn't in the reference is refused" {
   collection = Collection.new("abc")
   for (start, end) in [(-1, 2), (2, 1), (0, 4), (4, 4), (Int.min_value(), Int.max_value())] {
