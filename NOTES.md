@@ -1,23 +1,26 @@
 # Notes
 
 ## Open questions about the spec
-- **Does a member "copy a range" if it copies only part of it?** The spec doesn't say, and both questions are useful, so there's a call for each. `members_copying` wants the whole range inside one copied stretch, and `members_copying_any_of` wants at least one of its positions.
-- **Does a member that's stored plainly copy anything?** We say no, since it has no copied stretches. So neither call lists it, even if it has the same items as the range. The alternative is to list it by the stretches that it would have copied, which means keeping them or dividing it again for each question.
-- **Should a long run of one byte cost a member its sharing?** By the spec, a literal is an item that the reference has nowhere. So if the reference has a byte only singly, each byte of a run of it is a piece of its own, which typically takes 4 to 8 bytes. If a genome of 100 KB has one N, a member that's the same but for a run of 12,500 Ns is stored plainly, and neither call lists it. An erased block of a device dump does the same. We follow the spec, and a user can avoid it by putting a long run of that byte in the reference. The alternative is to allow literals wherever they're smaller than copies, which changes rule 3.
-- **What is "smaller"?** We compare the bytes that each form really holds: one for each item of a plain member, against a divided member's table of pieces and its literals. On a tie, the member stays divided. The allocator's rounding isn't counted, so a divided member of a few bytes can take about 16 bytes more memory than it would plainly.
-- **What is an item?** We take it to be a byte, which suits both device dumps and gene letters.
+- **Which refusal do bytes get if they're both damaged and over my limit?** The ticket only says so for bytes that are cut short, lengthened or changed in one byte. We call them damaged if that shows without searching the reference, as a wrong checksum, a false count, a copy from outside the reference or a repeated name does. The limit comes next, since it's there to bound the search. So a collection that's over it, and has a stretch that isn't the best or a member in the wrong form, is refused as over the limit.
 
 ## Rules that must always hold
 1. I get back exactly what I added, whether I read a whole member, a slice or one position.
-2. Switching to another reference changes nothing that I read, and every member keeps its id.
-3. Each copied stretch is the longest match available at that point, and the earliest on a tie. An item is a literal only if the reference has it nowhere.
-4. A member is stored plainly exactly when that's smaller, so it never takes more room than its own items.
-5. When I ask who copies a range of the reference, I'm told every member that does, and no other.
+2. Switching to another reference changes nothing that I read, and every member keeps its id and its name.
+3. Each copied stretch is the longest match available at that point, and the earliest on a tie. An item is a literal only if the reference has it nowhere, even in a long run.
+4. A member is stored plainly exactly when that's smaller, so it never takes more room than its own items. "Smaller" counts data alone, and a tie stays divided.
+5. When I ask who copies a range of the reference, I'm told every member that does, and no other. One call asks for the whole range within one stretch, and another for any of it. A plain member copies nothing.
 6. A bad id, position or range is refused, and never answered with other items.
 7. Reading a slice or a position doesn't unpack the rest of the member.
 8. Whatever bytes I give them, adding and switching finish without a panic, so I'm never left with a collection that's half switched.
+9. Whatever I save loads again as the same collection: reference, ids, names, contents and pieces.
+10. Whatever bytes I load, I get a refusal or a collection that keeps all these rules and saves as those very bytes, and never a panic. Nothing is repaired.
+11. A name always leads to the one member that was added under it. An empty name or one in use is refused, and a refused add changes nothing.
+12. The same reference, with the same sequences and names in the same order, always saves as the same bytes. They're no longer than the reference, plus each member's stored size, its name's bytes and 32, plus 64.
+13. Saved bytes that are cut short, have anything appended or have one byte changed are refused, and never as over my limit.
+14. Saving changes nothing, unpacks no member and builds no index. Loading holds one unpacked member at most, and none before it has checked my limit. It reserves no room for a false count.
 
 ## Other rules
+- An item is a byte.
 - Nobody copies an empty range, so both calls return no members for one.
 - An empty member is allowed, and is divided into no pieces. An empty reference is allowed, and every other member is then stored plainly.
-- Adding the same sequence twice makes two members. A member can't be removed or changed.
+- Adding the same sequence twice makes two members. A member can't be removed, changed or renamed.

@@ -42,6 +42,8 @@ The two `members_copying` calls are about how members are stored, and aren't a s
 ## Room and time
 A piece is one copied stretch or one run of literals. It takes two numbers, of 1, 2, 4 or 8 bytes each, whichever holds the member's largest, and each literal takes a byte. A member is stored plainly if its length is less than that total. Either form also has 100 to 150 bytes of bookkeeping, which the sizes leave out.
 
+**Beware of long runs of one byte,** such as a gap of Ns in a genome or an erased block in a dump. A literal is only ever a byte that the reference lacks, so if the reference has that byte only singly, each byte of the run is a piece of its own. With one N in a reference of 100 KB, a member that's the same but for a run of 12,500 Ns is stored plainly, and so copies nothing. The way round is to append a long run of that byte to the reference. With 1,000 Ns there, the same member takes under 200 bytes.
+
 The first `add` builds a search index, in linear time, and so does each `switch_reference`. It's kept until `drop_index`, and is a little over four times the size of a reference of more than 64 KiB, up to 4 GiB. Building it briefly takes 8 to 20 times the size of the reference, and 11 to 15 times for a genome or random bytes. Reading never needs it. A slice takes a binary search of the member's pieces, and asking who copies a range scans all the members' pieces. A collection lives in memory, and isn't saved.
 
 test/full_size.stet stores 2,000 genomes of 1 MB, with 100 changes each. Those 2 GB take 3.4 MB, or 7.7 MB with the index. In a release build on one core, adding them all or switching their reference took about 0.4 s, reading 100 bytes took under 0.1 µs, and asking who copies a range took 0.6 ms.

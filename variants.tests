@@ -146,7 +146,7 @@ test "a member copies only the place that it's stored from, and a plain one copi
   expect collection.members_copying_any_of(5, 9).is_empty()
 }
 
-// NOTES.md asks the owner about this. A byte that the reference has must be copied, one at a time.
+// README.md warns of this. A byte that the reference has must be copied, one at a time.
 test "one N in the reference makes a member with a long run of them plain, and so unlisted" {
   var rng = random.new(0)
   genome = List.filled_by(100_000, _ => "ACGT".bytes[rng.below(4)])
