@@ -8,6 +8,7 @@ pub module
 import ./internal/division
 import ./internal/index { Index, Reference }
 import ./internal/member { Member }
+import ./internal/names { Names }
 import ./internal/rules { greedy_pieces, is_index_size, items_of, size_if_divided }
 
 // A part of a member: either :copied(stretch), or :literals(bytes) that the reference has nowhere.
@@ -32,20 +33,37 @@ Problem is Shown {
   }
 }
 
+// Why a name was refused. One that's in use comes with the id of the member that has it.
+pub type NameProblem = empty_name | name_in_use(Size)
+
+NameProblem is Shown {
+  fn text(self) -> Text {
+    match self {
+      :empty_name => "a name can't be empty"
+      :name_in_use(id) => "member {id} already has that name"
+    }
+  }
+}
+
 pub type Collection {
   reference: Reference,
   members: List<Member> = [],
+  names: Names = Names.new(),
   index: Index? = none,  // Only adding needs it, and it's several times the size of the reference.
 }
   // Each member is stored as the rules say, and a switch leaves nothing on the old reference.
   claim every member in @members { member.is_against(@reference) }
   claim if @index is some(index) { index.reference == @reference }
+  claim @names.by_id.size == @members.size
 
   // No member takes more room than it would if it were stored plainly.
   claim every member in @members { member.stored_size() <= member.sequence().size }
 
 // The sequences that were added, by id. The claims below say that every read agrees with these.
 pub spec fn Collection.added(self) -> [[u8]] { @members.map(member => member.sequence()) }
+
+// The name that each member was added under, if any, by id.
+pub spec fn Collection.given_names(self) -> [Text?] { @names.by_id }
 
 // Makes an empty collection, with its own copy of the reference.
 pub fn Collection.new(reference: [u8]) -> Collection {
@@ -67,23 +85,59 @@ pub fn Collection.count(self) -> Size {
   @members.size
 }
 
-// Adds a member, and returns its id. If the reference has no search index yet, this builds one.
+// Adds a member with no name, and returns its id. If there's no search index yet, this builds one.
 pub fn Collection.add(edit self, sequence: [u8]) -> ignorable Size {
   claim @added() == (old self).added() + [sequence] and result == (old self).count()
+  claim @given_names() == (old self).given_names() + [none]
   claim @reference == old @reference
   claim never panics except ["deep recursion"]
   claim terminates
 
+  @push(none, sequence)
+}
+
+// Adds a member under a name, which can be any text that isn't empty or in use, and returns its id.
+pub fn Collection.add_named(edit self, name: Str, sequence: [u8]) -> ignorable Size
+    fails NameProblem {
+  claim fails == (name.is_empty() or (old self).given_names().has(name))
+  claim if succeeds {
+    @added() == (old self).added() + [sequence]
+      and @given_names() == (old self).given_names() + [some(name)]
+      and result == (old self).count()
+  }
+
+  claim if fails problem {
+    match problem {
+      :empty_name => name.is_empty()
+      :name_in_use(id) => id < @count() and @given_names()[id] == name
+    }
+  }
+
+  claim if fails { identical(self, old self) }
+  claim @reference == old @reference
+  claim never panics except ["deep recursion"]
+  claim terminates
+
+  if name.is_empty() { fail :empty_name }
+  if @id_of(name) is some(id) { fail :name_in_use(id) }
+  @push(name, sequence)
+}
+
+fn Collection.push(edit self, name: Str?, sequence: [u8]) -> Size {
+  proved require if name is some(text) { not text.is_empty() and @id_of(text) is none }
+
   index = @index.take() else Index.new(@reference)
   @members.push(Member.new(index, sequence))
+  @names.push(name)
   @index = index
   @members.size - 1
 }
 
-// Stores every member again, as if it had been added against the new reference. Ids don't change,
-// and only one member is unpacked at a time.
+// Stores every member again, as if it had been added against the new reference. Ids and names
+// don't change, and only one member is unpacked at a time.
 pub fn Collection.switch_reference(edit self, reference: [u8]) {
   claim @added() == (old self).added() and @reference == reference
+  claim @given_names() == (old self).given_names()
   claim never panics except ["deep recursion"]
   claim terminates
 
@@ -99,11 +153,13 @@ pub fn Collection.switch_reference(edit self, reference: [u8]) {
 // Frees the search index, for when there's nothing more to add. Adding or switching builds another.
 pub fn Collection.drop_index(edit self) {
   claim @added() == (old self).added() and @reference == old @reference and @index is none
+  claim @given_names() == (old self).given_names()
 
   @index = none
 }
 
 // The bytes of data that the collection holds: the reference, the members and the index, if any.
+// Names aren't counted.
 pub fn Collection.total_size(self) -> Int {
   spec without_index = @reference.size + @members.sum(member => member.stored_size())
   claim if @index is none {
@@ -113,6 +169,27 @@ pub fn Collection.total_size(self) -> Int {
   }
 
   @reference.size + @members.sum(member => member.stored_size()) + (@index?.stored_size() else 0)
+}
+
+// Returns the name that a member was added under, or none if it has none.
+pub fn Collection.name(self, id: Int) -> Str? fails Problem {
+  claim if 0 <= id < @count() { succeeds and result == @given_names()[id] } else { fails }
+  claim if fails problem { problem == :no_member(id) }
+  claim never panics
+  claim terminates
+
+  if not 0 <= id < @count() { fail :no_member(id) }
+  @names.by_id[id]
+}
+
+// Returns the id of the member that was added under exactly this name, or none if none was.
+pub fn Collection.id_of(self, name: Str) -> Size? {
+  claim if result is some(id) { id < @count() }
+  claim every id in 0..@count() { (result == id) == (@given_names()[id] == name) }
+  claim never panics
+  claim terminates
+
+  @names.id_of(name)
 }
 
 // The number of bytes that a member reads back as.

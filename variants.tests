@@ -308,3 +308,48 @@ test "50 MB of near-identical members are added, switched and read in 2 MB of me
     for id in 0..1000 { expect collection.read(id) == near(u8(id % 256), reference) }
   })
 }
+
+fn sample(reference: Str = pangram) -> Collection {
+  var collection = Collection.new(reference)
+  collection.add_named("red", "the quick RED fox jumps")
+  collection.add("XYZ")
+  collection.add_named("blank", "")
+  collection
+}
+
+test "a name finds its member, before and after a switch" {
+  var collection = sample()
+  if each(false, true) { collection.switch_reference("a quick RED fox") }
+  expect collection.name(0) == "red" and collection.id_of("red") == 0
+  expect collection.name(1) is none
+  expect collection.name(2) == "blank" and collection.id_of("blank") == 2
+  for unknown in ["", "Red", "red ", "XYZ"] { expect collection.id_of(unknown) is none }
+  for bad in [-1, 3, Int.min_value(), Int.max_value()] {
+    expect collection.name(bad) fails :no_member(_)
+  }
+}
+
+// The first two look alike, but one has a combining accent.
+const odd_names: List<Text> = ["\u{e9}", "e\u{301}", "e", "E", " ", "e ", "\0", "e\0", "\n"]
+
+test "names are compared byte for byte" {
+  var collection = Collection.new(pangram)
+  for name in odd_names { collection.add_named(name, "fox") }
+  for id, name in odd_names {
+    expect collection.id_of(name) == id and collection.name(id) == name
+  }
+}
+
+test "an empty name or one in use is refused, and not even the index is built" {
+  var collection = sample(), messages = List<Text>()
+  collection.drop_index()
+  expect collection.add_named("", "fox") fails :empty_name
+  expect collection.add_named("blank", "fox") fails :name_in_use(2)
+  expect collection.count() == 3 and collection.total_size() == 55
+
+  for name in ["", "red"] {
+    _ = collection.add_named(name, "") catch e { messages.push("{e}") }
+  }
+
+  expect messages == ["a name can't be empty", "member 0 already has that name"]
+}
