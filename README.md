@@ -48,6 +48,36 @@ The first `add` builds a search index, in linear time, and so does each `switch_
 
 test/full_size.stet stores 2,000 genomes of 1 MB, with 100 changes each. Those 2 GB take 3.4 MB, or 7.7 MB with the index. In a release build on one core, adding them all or switching their reference took about 0.4 s, reading 100 bytes took under 0.1 µs, and asking who copies a range took 0.6 ms.
 
+## The saved bytes
+Every number is unsigned and big-endian. *Sized bytes* are their count, in 8 bytes, and then the bytes themselves.
+
+| Bytes | What they hold |
+|-|-|
+| 8 | The mark: the byte 0x89, and then `VARIANT` in ASCII |
+| 4 | The format version, which is 1 |
+| sized | The reference |
+| 8 | The number of members |
+| | Each member, in order of id |
+| 4 | The CRC-32 of all the bytes before it, as gzip and PNG compute it |
+
+A member is:
+
+| Bytes | What they hold |
+|-|-|
+| sized | Its name in UTF-8, or no bytes if it has none |
+| 1 | Its form: 0 for plain, or 1 for divided |
+| | *If it's plain:* |
+| sized | Its items |
+| | *If it's divided:* |
+| 8 | The number of pieces |
+| table | Where each piece ends in the member. The first starts at 0, and each other where the one before it ends. |
+| table | Each piece's source. For a copy, that's its start in the reference. For a run of literals, it's the reference's length plus the number of literals in the member's earlier pieces. |
+| sized | All its literals, in order |
+
+A *table* is one byte that gives a width, and then a number of that many bytes for each piece. The width is the least of 1, 2, 4 and 8 that holds all the table's numbers, so it's 1 if there are none. No piece is empty.
+
+So the bytes are the reference and 32 more, plus each member's stored size, its name, and 17 more if it's plain or 27 if it's divided.
+
 ## What's proved
 These hold for any reference and any members, whatever is added later and however often the reference is switched. The claims are in variants.stet. They use the definitions in internal/rules.stet, which call none of the package's code.
 - A whole member, a slice or a position reads back exactly as it was added.

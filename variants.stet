@@ -10,6 +10,7 @@ import ./internal/index { Index, Reference }
 import ./internal/member { Member }
 import ./internal/names { Names }
 import ./internal/rules { greedy_pieces, is_index_size, items_of, size_if_divided }
+import ./internal/saved
 
 // A part of a member: either :copied(stretch), or :literals(bytes) that the reference has nowhere.
 pub type Piece = division.Piece
@@ -157,6 +158,10 @@ pub fn Collection.drop_index(edit self) {
 
   @index = none
 }
+
+// Returns bytes that hold the reference, the members and their names, but no index. They're the
+// same whenever those are, and making them unpacks no member.
+pub fn Collection.save(self) -> List<u8> { saved.write(@reference, @members, @names) }
 
 // The bytes of data that the collection holds: the reference, the members and the index, if any.
 // Names aren't counted.

@@ -86,6 +86,19 @@ fn expect_member(collection: Collection, id: Int, reference: [u8], sequence: [u8
   expect collection.pieces(id) == if sequence.size < divided_size { none } else { some(pieces) }
 }
 
+// Expects the model's bytes, within the bound on their length.
+fn expect_saved(collection: Collection, reference: [u8], sequences: [List<u8>], names: [Text?]) {
+  bytes = collection.save()
+  expect bytes == model.saved(reference, sequences, names)
+
+  var bound = reference.size + 64
+  for id, name in names {
+    bound += collection.stored_size(id) + (name?.size else 0) + 32
+  }
+
+  expect bytes.size <= bound
+}
+
 test "members from near to far are stored as the model says" (seed: u32) {
   var rng = random.new(seed)
   reference = repetitive(edit rng, rng.below(400), "acgt")
@@ -116,6 +129,8 @@ test "members are stored as the model says, around where positions get wider" {
     id = collection.add(sequence)
     expect_member(collection, id, reference, sequence)
   }
+
+  expect_saved(collection, reference, sequences, [none, none, none, none])
 }
 
 test "it says who copies all of a range, and who copies any of it" {
@@ -232,7 +247,7 @@ fn unrelated(seed: u8) -> List<u8> {
 
 test "after any steps, it's as if each member had been added against the reference" (steps: Steps) {
   var reference = copy "gattacagattacacatgcc".bytes, sequences = List<List<u8>>()
-  var collection = Collection.new(reference)
+  var collection = Collection.new(reference), names = List<Text?>()
   for step in steps {
     match step {
       :add_near(seed) => sequences.push(near(seed, reference))
@@ -243,9 +258,16 @@ test "after any steps, it's as if each member had been added against the referen
     }
 
     match step {
-      :add_near(_) | :add_unrelated(_) => {
-        id = sequences.size - 1
-        expect collection.add(sequences[id]) == id
+      :add_near(seed) | :add_unrelated(seed) => {
+        (id, name) = (sequences.size - 1, odd_names[seed % odd_names.size])
+        if names.find(name) is some(holder) {
+          expect collection.add_named(name, sequences[id]) fails :name_in_use(holder)
+          expect collection.add(sequences[id]) == id
+          names.push(none)
+        } else {
+          expect collection.add_named(name, sequences[id]) == id
+          names.push(name)
+        }
       }
       :switch_near(_) | :switch_unrelated(_) => collection.switch_reference(reference)
       :drop_index => collection.drop_index()
@@ -253,6 +275,9 @@ test "after any steps, it's as if each member had been added against the referen
 
     expect collection.reference() == reference and collection.count() == sequences.size
     for id, sequence in sequences { expect_member(collection, id, reference, sequence) }
+    for id, name in names { expect collection.name(id) == name }
+    for name in odd_names { expect collection.id_of(name) == names.find(name) }
+    expect_saved(collection, reference, sequences, names)
   }
 
   expect_copiers(collection, reference, sequences)
@@ -352,4 +377,13 @@ test "an empty name or one in use is refused, and not even the index is built" {
   }
 
   expect messages == ["a name can't be empty", "member 0 already has that name"]
+}
+
+test "the sample saves as the README's layout says, and saving builds no index" {
+  var collection = sample()
+  collection.drop_index()
+  sequences = [copy "the quick RED fox jumps".bytes, copy "XYZ".bytes, []]
+  expect_saved(collection, pangram, sequences, ["red", none, "blank"])
+  expect collection.save().size == 166 and collection.total_size() == 55
+  expect Collection.new("").save().size == 32
 }

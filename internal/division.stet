@@ -17,9 +17,9 @@ pub data Stretch { start: Size, end: Size }
 // counts through the reference and then on through the literals, so a piece needs no tag.
 pub type Division {
   pub readonly reference: Reference,
-  ends: Numbers = Numbers.new(),
-  sources: Numbers = Numbers.new(),
-  literals: List<u8> = [],
+  pub readonly ends: Numbers = Numbers.new(),
+  pub readonly sources: Numbers = Numbers.new(),
+  pub readonly literals: List<u8> = [],
   // These two take no room.
   pub readonly sequence: ProofOnly<List<u8>> = proof_only([]),
   pub readonly pushed: ProofOnly<List<Piece>> = proof_only([]),

@@ -1,5 +1,6 @@
 // The slow and obvious version, written from the spec's words. It calls none of the package's code.
 
+import crc
 import ./division { Piece, Stretch }
 
 pub fn greedy_pieces(reference: [u8], sequence: [u8]) -> List<Piece> {
@@ -63,3 +64,67 @@ table width(largest: Int) -> Int {
   0x1_0000..=0xffff_ffff => 4
   else                   => 8
 }
+
+// The rest is the README's layout. Its parts can be put together into bytes that break a rule.
+
+pub fn saved(reference: [u8], sequences: [List<u8>], names: [Text?]) -> List<u8> {
+  members = List.filled_by(sequences.size, id => {
+    (name, sequence) = (names[id] else "", sequences[id])
+    pieces = greedy_pieces(reference, sequence)
+    if sequence.size < divided_size(reference, pieces) {
+      plain_member(name, sequence)
+    } else {
+      divided_member(name, reference, pieces)
+    }
+  })
+
+  file(reference, members.size, members.join([]))
+}
+
+pub fn file(reference: [u8], count: Int, members: [u8]) -> List<u8> {
+  sealed(concat([[0x89], "VARIANT", number(1, 4), sized(reference), number(count, 8), members]))
+}
+
+pub fn sealed(body: [u8]) -> List<u8> { concat([body, number(crc.crc32(0, body), 4)]) }
+
+pub fn plain_member(name: [u8], sequence: [u8]) -> List<u8> {
+  concat([sized(name), [0], sized(sequence)])
+}
+
+pub fn divided_member(name: [u8], reference: [u8], pieces: [Piece]) -> List<u8> {
+  var length = 0, ends = List<Int>(), sources = List<Int>(), literals = List<u8>()
+  for piece in pieces {
+    match piece {
+      :copied(stretch) => {
+        sources.push(stretch.start)
+        length += stretch.end - stretch.start
+      }
+      :literals(run) => {
+        sources.push(reference.size + literals.size)
+        literals.extend(run)
+        length += run.size
+      }
+    }
+
+    ends.push(length)
+  }
+
+  concat([
+    sized(name),
+    [1],
+    number(pieces.size, 8),
+    numbers(ends),
+    numbers(sources),
+    sized(literals),
+  ])
+}
+
+pub fn numbers(values: [Int]) -> List<u8> {
+  size = width(values.max() else 0)
+  concat([[u8(size)], values.flat_map(value => number(value, size))])
+}
+
+pub fn sized(bytes: [u8]) -> List<u8> { concat([number(bytes.size, 8), bytes]) }
+
+// A negative value gives one of the largest numbers.
+pub fn number(value: Int, size: Int) -> List<u8> { copy u64.wrap(value).be_bytes()[8 - size..] }

@@ -55,6 +55,16 @@ pub inline fn Numbers.at(self, index: Int) -> Size {
   }
 }
 
+// The bytes that each number takes.
+pub fn Numbers.width(self) -> u8 {
+  match @cells {
+    :of8(_) => 1
+    :of16(_) => 2
+    :of32(_) => 4
+    :of64(_) => 8
+  }
+}
+
 // The bytes that the numbers take.
 pub fn Numbers.stored_size(self) -> Int {
   claim result == table_size(@values())
