@@ -48,7 +48,7 @@ spec fn Division.spells(self, piece: Int) -> Bool {
   require 0 <= piece < @ends.size() == @sources.size()
 
   (source, start, end) = (@sources.at(piece), @start_of(piece), @ends.at(piece))
-  start <= end <= @sequence.size
+  start < end <= @sequence.size
     and if source < @reference.size {
       appears_at(@reference, @sequence[start..end], source)
     } else {
@@ -101,6 +101,28 @@ pub fn divide(index: Index, sequence: [u8], budget: Size) -> Division? {
   division
 }
 
+// Whether these are the pieces that `divide` would make. Which piece comes next depends only on its
+// own bytes and the one after them, so this never unpacks more, however long the sequence is.
+pub fn Division.is_greedy(self, index: Index) -> Bool {
+  var text = List<u8>()
+  for piece in 0..@ends.size() {
+    (source, bytes) = (@sources.at(piece), @bytes_of(piece))
+    text.clear()
+    text.reserve_exact(bytes.size + 1)
+    text.extend(bytes)
+    if piece + 1 < @ends.size() { text.push(@bytes_of(piece + 1)[0]) }
+
+    if source < @reference.size {
+      if index.best_start(text) != source { return false }
+      if @reference[source..].common_prefix(text).size != bytes.size { return false }
+    } else if index.count_absent(text) != bytes.size {
+      return false
+    }
+  }
+
+  true
+}
+
 fn Division.push_copy(edit self, start: Size, size: Size) {
   require size > 0 and start + size <= @reference.size
   claim @sequence == old @sequence + @reference[start..start + size]
@@ -114,6 +136,7 @@ fn Division.push_copy(edit self, start: Size, size: Size) {
 }
 
 fn Division.push_literals(edit self, bytes: [u8]) {
+  require not bytes.is_empty()
   claim @sequence == old @sequence + bytes and @pushed == old @pushed + [Piece.literals(bytes)]
 
   proof one_more_piece(@reference, @pushed, :literals(bytes))

@@ -75,3 +75,32 @@ test "every position and every slice reads back" {
 test "any bytes read back" (reference: List<u8>, sequence: List<u8>) {
   expect divided(reference, sequence).slice(0, sequence.size) == sequence
 }
+
+// Tries this division, and every way of adding up to this many more short pieces to it.
+fn expect_only_greedy_passes(index: Index, division: Division, more: Int) {
+  max_depth 4
+
+  sequence = division.slice(0, division.length())
+  greedy = model.greedy_pieces(index.reference, sequence)
+  expect division.is_greedy(index) == (division.pieces() == greedy)
+  if more == 0 { return }
+
+  for start in 0..index.reference.size {
+    for end in start + 1..=index.reference.size {
+      var longer = copy division
+      longer.push_copy(start, end - start)
+      expect_only_greedy_passes(index, longer, more - 1)
+    }
+  }
+
+  for run in ["X", "XY", "a", "Xa", "aX"] {
+    var longer = copy division
+    longer.push_literals(run)
+    expect_only_greedy_passes(index, longer, more - 1)
+  }
+}
+
+test "of all the divisions into three pieces or fewer, just the model's are greedy" {
+  index = index_of(each("", "a", "aaaa", "abab", "abaab"))
+  expect_only_greedy_passes(index, Division { reference: index.reference }, 3)
+}

@@ -35,6 +35,14 @@ pub fn Member.new(index: Index, sequence: [u8]) -> Member {
   }
 }
 
+// Whether it's stored just as `Member.new` would store its sequence.
+pub fn Member.keeps_rules(self, index: Index) -> Bool {
+  match self {
+    :plain(bytes) => divide(index, bytes, budget: bytes.size) is none
+    :divided(division) => division.stored_size() <= division.length() and division.is_greedy(index)
+  }
+}
+
 pub fn Member.length(self) -> Size {
   match self {
     :plain(bytes) => bytes.size
