@@ -10,7 +10,7 @@ import ./internal/index { Index, Reference }
 import ./internal/member { Member }
 import ./internal/names { Names }
 import ./internal/rules { greedy_pieces, is_index_size, items_of, size_if_divided }
-import ./internal/saved
+import ./internal/saved { Contents }
 
 // A part of a member: either :copied(stretch), or :literals(bytes) that the reference has nowhere.
 pub type Piece = division.Piece
@@ -45,6 +45,9 @@ NameProblem is Shown {
     }
   }
 }
+
+// Why bytes weren't loaded: :not_a_collection, :unknown_version(version) or :damaged.
+pub type LoadProblem = saved.LoadProblem
 
 pub type Collection {
   reference: Reference,
@@ -162,6 +165,21 @@ pub fn Collection.drop_index(edit self) {
 // Returns bytes that hold the reference, the members and their names, but no index. They're the
 // same whenever those are, and making them unpacks no member.
 pub fn Collection.save(self) -> List<u8> { saved.write(@reference, @members, @names) }
+
+// Returns the collection that saves as these bytes, with no index, or refuses them if none does.
+pub fn Collection.load(bytes: [u8]) -> Collection fails LoadProblem {
+  Contents { reference, members, names } = saved.read(bytes)
+
+  // As when a collection is made afresh, an index is only built if there's a member.
+  if not members.is_empty() {
+    index = Index.new(reference)
+    for member in members {
+      if not member.keeps_rules(index) { fail :damaged }
+    }
+  }
+
+  Collection { reference, members, names }
+}
 
 // The bytes of data that the collection holds: the reference, the members and the index, if any.
 // Names aren't counted.

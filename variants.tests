@@ -86,7 +86,7 @@ fn expect_member(collection: Collection, id: Int, reference: [u8], sequence: [u8
   expect collection.pieces(id) == if sequence.size < divided_size { none } else { some(pieces) }
 }
 
-// Expects the model's bytes, within the bound on their length.
+// Expects the model's bytes, within the bound on their length, and that they load as they were.
 fn expect_saved(collection: Collection, reference: [u8], sequences: [List<u8>], names: [Text?]) {
   bytes = collection.save()
   expect bytes == model.saved(reference, sequences, names)
@@ -97,6 +97,16 @@ fn expect_saved(collection: Collection, reference: [u8], sequences: [List<u8>], 
   }
 
   expect bytes.size <= bound
+
+  var unindexed = copy collection
+  unindexed.drop_index()
+  loaded = Collection.load(bytes)
+  expect loaded.reference() == reference and loaded.count() == sequences.size
+  expect loaded.total_size() == unindexed.total_size() and loaded.save() == bytes
+  for id, sequence in sequences {
+    expect loaded.read(id) == sequence and loaded.name(id) == names[id]
+    expect loaded.pieces(id) == collection.pieces(id)
+  }
 }
 
 test "members from near to far are stored as the model says" (seed: u32) {
@@ -232,7 +242,14 @@ test "members outlast a switch to an empty reference and back" {
 }
 
 // A step's number seeds the sequence or the reference that it makes from the current reference.
-type Step = add_near(u8) | add_unrelated(u8) | switch_near(u8) | switch_unrelated(u8) | drop_index
+type Step =
+  | add_near(u8)
+  | add_unrelated(u8)
+  | switch_near(u8)
+  | switch_unrelated(u8)
+  | drop_index
+  | reload
+
 type Steps = List<Step> where it.size <= 10
 
 fn near(seed: u8, reference: [u8]) -> List<u8> {
@@ -254,7 +271,7 @@ test "after any steps, it's as if each member had been added against the referen
       :add_unrelated(seed) => sequences.push(unrelated(seed))
       :switch_near(seed) => reference = near(seed, reference)
       :switch_unrelated(seed) => reference = unrelated(seed)
-      :drop_index => {}
+      :drop_index | :reload => {}
     }
 
     match step {
@@ -271,6 +288,7 @@ test "after any steps, it's as if each member had been added against the referen
       }
       :switch_near(_) | :switch_unrelated(_) => collection.switch_reference(reference)
       :drop_index => collection.drop_index()
+      :reload => collection = reloaded(collection)
     }
 
     expect collection.reference() == reference and collection.count() == sequences.size
@@ -386,4 +404,42 @@ test "the sample saves as the README's layout says, and saving builds no index" 
   expect_saved(collection, pangram, sequences, ["red", none, "blank"])
   expect collection.save().size == 166 and collection.total_size() == 55
   expect Collection.new("").save().size == 32
+}
+
+fn reloaded(collection: Collection) -> Collection { Collection.load(collection.save()) }
+
+test "the loaded sample answers as the saved one does without its index" {
+  loaded = reloaded(sample())
+  expect loaded.reference() == pangram.bytes and loaded.count() == 3 and loaded.total_size() == 55
+  expect loaded.pieces(0) == [copied(0, 10), :literals(copy "RED".bytes), copied(15, 25)]
+  expect loaded.slice(0, 10, 17) == "RED fox".bytes
+  expect loaded.is_plain(1) and loaded.name(1) is none
+  expect loaded.pieces(2) == []
+  expect loaded.id_of("blank") == 2 and loaded.id_of("Red") is none
+  expect loaded.members_copying(4, 9) == [0]
+  expect loaded.name(3) fails :no_member(3)
+}
+
+test "a loaded collection refuses its names, and takes new ones" {
+  var loaded = reloaded(sample())
+  expect loaded.add_named("red", "the lazy fox") fails :name_in_use(0)
+  expect loaded.add_named("", "the lazy fox") fails :empty_name
+  expect loaded.total_size() == 55 and loaded.save() == sample().save()
+
+  expect loaded.add_named("Red", "the lazy fox") == 3
+  expect loaded.pieces(3) == [copied(31, 40), copied(16, 19)]
+  expect loaded.add_named("échantillon 7", "the lazy fox") == 4
+  again = reloaded(loaded)
+  expect again.id_of("Red") == 3 and again.id_of("échantillon 7") == 4
+}
+
+test "the saved bytes don't depend on earlier switches and loads" {
+  var loaded = reloaded(sample())
+  loaded.switch_reference("a quick RED fox")
+  expect loaded.id_of("red") == 0 and loaded.stored_size(0) == 19
+  expect loaded.read(0) == "the quick RED fox jumps".bytes
+  expect loaded.save() == sample("a quick RED fox").save()
+
+  loaded.switch_reference(pangram)
+  expect loaded.save() == sample().save()
 }

@@ -95,9 +95,39 @@ pub fn divide(index: Index, sequence: [u8], budget: Size) -> Division? {
     if division.stored_size() > budget { return none }
   }
 
-  division.ends.shrink_to_fit()
-  division.sources.shrink_to_fit()
-  division.literals.shrink_to_fit()
+  division.shrink_to_fit()
+  division
+}
+
+// Returns the division that has these tables and literals, or none if they don't describe one. Its
+// pieces needn't be the greedy ones.
+pub fn Division.from_tables(
+  reference: Reference,
+  ends: Numbers,
+  sources: Numbers,
+  literals: [u8],
+) -> Division? {
+  require ends.size() == sources.size()
+
+  var division = Division { reference }
+  for piece in 0..ends.size() {
+    (source, size) = (sources.at(piece), ends.at(piece) - division.length())
+
+    // A sequence that's too long for any list can't have been added, and could never be read.
+    if size <= 0 or ends.at(piece) > Size.max_items() { return none }
+
+    used = division.literals.size
+    if source + size <= reference.size {
+      division.push_copy(source, size)
+    } else if source == reference.size + used and used + size <= literals.size {
+      division.push_literals(literals[used..used + size])
+    } else {
+      return none
+    }
+  }
+
+  if division.literals.size < literals.size { return none }
+  division.shrink_to_fit()
   division
 }
 
@@ -145,6 +175,15 @@ fn Division.push_literals(edit self, bytes: [u8]) {
   @literals.extend(bytes)
   @sequence = proof_only(@sequence + bytes)
   @pushed = proof_only(@pushed + [Piece.literals(bytes)])
+}
+
+// Frees the room that was set aside for later pieces.
+fn Division.shrink_to_fit(edit self) {
+  claim identical(self, old self)
+
+  @ends.shrink_to_fit()
+  @sources.shrink_to_fit()
+  @literals.shrink_to_fit()
 }
 
 // The bytes that it holds.
