@@ -1,0 +1,169 @@
+// What loading refuses. These go through the package's own `load`, which also checks the members.
+import random
+import tasks
+import /variants { Collection, Piece, Stretch }
+import ./model { divided_member, file, number, numbers, plain_member, sealed, sized }
+import ./samples { mutated }
+
+fn sample_bytes() -> List<u8> {
+  var collection = Collection.new("the quick brown fox jumps over the lazy dog")
+  collection.add_named("red", "the quick RED fox jumps")
+  collection.add("XYZ")
+  collection.add_named("blank", "")
+  collection.save()
+}
+
+test "a refusal says which it is" {
+  var next_version = sample_bytes(), messages = List<Text>()
+  next_version[11] += 1
+  expect Collection.load([]) fails :not_a_collection
+  expect Collection.load(">chr1 ACGTACGTACGT") fails :not_a_collection
+  expect Collection.load(next_version) fails :unknown_version(2)
+  expect Collection.load(sample_bytes().replace("RED", "RAD")) fails :damaged
+
+  for bytes in [List<u8>(), next_version, sample_bytes() + [0]] {
+    _ = Collection.load(bytes) catch e { messages.push("{e}") }
+  }
+
+  expect messages == [
+    "these bytes aren't a saved collection",
+    "the saved collection has the unknown format version 2",
+    "the saved collection is damaged",
+  ]
+}
+
+test "bytes that are cut short or lengthened are refused, even with a checksum that's right" {
+  bytes = sample_bytes()
+  body = bytes[..bytes.size - 4]
+  for size in 0..8 {
+    expect Collection.load(bytes[..size]) fails :not_a_collection
+  }
+
+  for size in 8..bytes.size { expect Collection.load(bytes[..size]) fails :damaged }
+  for size in 12..body.size { expect Collection.load(sealed(body[..size])) fails :damaged }
+
+  for byte in 0..256 { expect Collection.load(bytes + [u8(byte)]) fails :damaged }
+  for longer in [bytes + bytes, sealed(bytes), sealed(body + [0])] {
+    expect Collection.load(longer) fails :damaged
+  }
+}
+
+test "every change of one byte is refused" {
+  bytes = sample_bytes()
+  for at in 0..bytes.size {
+    var changed = copy bytes
+    for _ in 1..256 {
+      changed[at] +%= 1
+      match at {
+        0..=7 => expect Collection.load(changed) fails :not_a_collection
+        8..=11 => expect Collection.load(changed) fails :unknown_version(_)
+        else => expect Collection.load(changed) fails :damaged
+      }
+    }
+  }
+}
+
+const twice = "abcdefgh-abcdefgh"
+
+fn copied(start: Size, end: Size) -> Piece { :copied(Stretch { start, end }) }
+fn literals(run: Str) -> Piece { :literals(copy run.bytes) }
+fn load_member(member: [u8]) -> Collection { Collection.load(file(twice, 1, member)) }
+fn load_pieces(pieces: [Piece]) -> Collection { load_member(divided_member("", twice, pieces)) }
+
+test "well-formed bytes are damaged if a member isn't stored as the rules say" {
+  expect load_pieces([copied(0, 8)]).read(0) == "abcdefgh".bytes
+  expect load_pieces([copied(9, 17)]) fails :damaged
+  expect load_pieces([copied(0, 4), copied(4, 8)]) fails :damaged
+  expect load_pieces([copied(0, 7), literals("h")]) fails :damaged
+  expect load_member(plain_member("", "abcdefgh")) fails :damaged
+
+  expect load_pieces([copied(0, 17), literals("XY")]).length(0) == 19
+  expect load_pieces([copied(0, 17), literals("X"), literals("Y")]) fails :damaged
+  expect load_pieces([copied(0, 17), literals("Xa")]) fails :damaged
+  expect load_pieces([literals("XYZ")]) fails :damaged
+  expect load_member(plain_member("", each("", "ab"))) fails :damaged  // A tie stays divided.
+}
+
+test "a piece that's empty, or that isn't all in the reference, is damaged" {
+  expect load_pieces([copied(10, 18)]) fails :damaged
+  expect load_pieces([copied(0, 18), literals("X")]) fails :damaged
+  expect load_pieces([copied(17, 25)]) fails :damaged
+  expect load_pieces([copied(0, Size.largest())]) fails :damaged
+  expect load_pieces([copied(0, 17), copied(0, 0)]) fails :damaged
+  expect load_pieces([copied(0, 17), copied(3, 0)]) fails :damaged
+  expect load_pieces([copied(0, 17), literals("")]) fails :damaged
+}
+
+fn load_tables(ends: [u8], sources: [u8], run: Str) -> Collection {
+  load_member(concat([sized(""), [1], number(2, 8), ends, sources, sized(run)]))
+}
+
+test "the right pieces are damaged if they're written in any other way" {
+  (ends, sources) = (numbers([17, 18]), numbers([0, 17]))
+  expect load_tables(ends, sources, "X").pieces(0) == [copied(0, 17), literals("X")]
+  expect load_tables(ends, sources, each("", "XX")) fails :damaged
+  expect load_tables(ends, numbers([0, 18]), "XX") fails :damaged
+  expect load_tables([2, 0, 17, 0, 18], sources, "X") fails :damaged
+  expect load_tables(ends, [2, 0, 0, 0, 17], "X") fails :damaged
+  expect load_tables(ends, [3, 0, 0, 0, 0, 0, 17], "X") fails :damaged
+}
+
+fn load_names(names: [[u8]]) -> Collection {
+  members = names.flat_map(name => divided_member(name, twice, [copied(0, 8)]))
+  Collection.load(file(twice, names.size, members))
+}
+
+test "a name that's repeated, or that isn't text, is damaged" {
+  expect load_names(["a", "", "", "A"]).id_of("A") == 3
+  expect load_names(["a", "a"]) fails :damaged
+  expect load_names(["a", "b", "", "a"]) fails :damaged
+  expect load_names([[0xff]]) fails :damaged
+}
+
+test "a false count is refused without reserving room for it" {
+  count = each(1_000_000_000, 1 << 48, 1 << 56, Int.max_value(), -1)
+  tasks.isolated(limits: tasks.Limits { memory: 1_000_000 }, () => {
+    member = divided_member("", twice, [copied(0, 8)])
+    expect Collection.load(file(twice, count, member)) fails :damaged
+
+    // These are the counts of a name's bytes, of pieces and of literals.
+    for at in [0, 9, 21] {
+      expect load_member(concat([member[..at], number(count, 8), member[at + 8..]])) fails :damaged
+    }
+
+    expect load_member(concat([sized(""), [0], number(count, 8), "XYZ"])) fails :damaged
+    expect load_member(concat([sized(""), [1], number(count, 8), [0, 0], sized("")])) fails :damaged
+    expect Collection.load(sealed(sample_bytes()[..12] + number(count, 8))) fails :damaged
+  })
+}
+
+// If the bytes load, then they're what the model saves for the sequences that they read as.
+fn expect_refused_or_right(bytes: [u8]) {
+  loaded = Collection.load(bytes) catch _ { return }
+  sequences = List.filled_by(loaded.count(), id => loaded.read(id))
+  names = List.filled_by(loaded.count(), id => loaded.name(id).map(name => copy name))
+  expect model.saved(loaded.reference(), sequences, names) == bytes and loaded.save() == bytes
+  for id, entry in names {
+    if entry is some(name) { expect loaded.id_of(name) == id }
+  }
+}
+
+test "with any one byte changed and the checksum mended, bytes are refused or keep every rule" {
+  bytes = sample_bytes()
+  for at in 0..bytes.size - 4 {
+    var body = copy bytes[..bytes.size - 4]
+    for _ in 1..256 {
+      body[at] +%= 1
+      expect_refused_or_right(sealed(body))
+    }
+  }
+}
+
+test "so are bytes with several changes" (seed: u32) {
+  var rng = random.new(seed)
+  bytes = sample_bytes()
+  for _ in 0..100 {
+    body = mutated(edit rng, bytes[..bytes.size - 4], 1 + rng.below(3), [0, 1, 2, 8, 'e', 255])
+    expect_refused_or_right(sealed(body))
+  }
+}
