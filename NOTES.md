@@ -24,3 +24,5 @@
 - Nobody copies an empty range, so both calls return no members for one.
 - An empty member is allowed, and is divided into no pieces. An empty reference is allowed, and every other member is then stored plainly.
 - Adding the same sequence twice makes two members. A member can't be removed, changed or renamed.
+- Every collection is over a negative limit.
+- Bytes that describe a member of more than 2^48 items are damaged, since no such sequence can be added or read.

@@ -46,7 +46,8 @@ NameProblem is Shown {
   }
 }
 
-// Why bytes weren't loaded: :not_a_collection, :unknown_version(version) or :damaged.
+// Why bytes weren't loaded. It's :not_a_collection, :unknown_version(version), :damaged or
+// :over_limit(limit).
 pub type LoadProblem = saved.LoadProblem
 
 pub type Collection {
@@ -167,8 +168,10 @@ pub fn Collection.drop_index(edit self) {
 pub fn Collection.save(self) -> List<u8> { saved.write(@reference, @members, @names) }
 
 // Returns the collection that saves as these bytes, with no index, or refuses them if none does.
-pub fn Collection.load(bytes: [u8]) -> Collection fails LoadProblem {
+// A few bytes can describe enormous members, so the limit, if any, is on their total length.
+pub fn Collection.load(bytes: [u8], limit: Int? = none) -> Collection fails LoadProblem {
   Contents { reference, members, names } = saved.read(bytes)
+  if limit is some(most) and is_over(members, most) { fail :over_limit(most) }
 
   // As when a collection is made afresh, an index is only built if there's a member.
   if not members.is_empty() {
@@ -400,4 +403,15 @@ fn Collection.member(self, id: Int) -> read Member fails Problem {
 
 fn check_range(start: Int, end: Int, length: Size) fails Problem {
   if not 0 <= start <= end <= length { fail :bad_range(BadRange { start, end, length }) }
+}
+
+// Whether the members' total length is over the limit. It counts down, since the total may not fit.
+fn is_over(members: [Member], limit: Int) -> Bool {
+  var left = limit
+  for member in members {
+    if left < member.length() { return true }
+    left -= member.length()
+  }
+
+  left < 0
 }

@@ -17,7 +17,7 @@ const checksum_size = 4
 const plain_form = 0
 const divided_form = 1
 
-pub type LoadProblem = not_a_collection | unknown_version(Int) | damaged
+pub type LoadProblem = not_a_collection | unknown_version(Int) | damaged | over_limit(Int)
 
 pub LoadProblem is Shown {
   fn text(self) -> Text {
@@ -25,6 +25,7 @@ pub LoadProblem is Shown {
       :not_a_collection => "these bytes aren't a saved collection"
       :unknown_version(found) => "the saved collection has the unknown format version {found}"
       :damaged => "the saved collection is damaged"
+      :over_limit(limit) => "the members' total length is over the limit of {limit}"
     }
   }
 }

@@ -33,31 +33,36 @@ test "a refusal says which it is" {
 }
 
 test "bytes that are cut short or lengthened are refused, even with a checksum that's right" {
-  bytes = sample_bytes()
+  (bytes, limit) = (sample_bytes(), each(none, some(0)))
   body = bytes[..bytes.size - 4]
   for size in 0..8 {
-    expect Collection.load(bytes[..size]) fails :not_a_collection
+    expect Collection.load(bytes[..size], limit) fails :not_a_collection
   }
 
-  for size in 8..bytes.size { expect Collection.load(bytes[..size]) fails :damaged }
-  for size in 12..body.size { expect Collection.load(sealed(body[..size])) fails :damaged }
+  for size in 8..bytes.size { expect Collection.load(bytes[..size], limit) fails :damaged }
+  for size in 12..body.size {
+    expect Collection.load(sealed(body[..size]), limit) fails :damaged
+  }
 
-  for byte in 0..256 { expect Collection.load(bytes + [u8(byte)]) fails :damaged }
+  for byte in 0..256 {
+    expect Collection.load(bytes + [u8(byte)], limit) fails :damaged
+  }
+
   for longer in [bytes + bytes, sealed(bytes), sealed(body + [0])] {
-    expect Collection.load(longer) fails :damaged
+    expect Collection.load(longer, limit) fails :damaged
   }
 }
 
 test "every change of one byte is refused" {
-  bytes = sample_bytes()
+  (bytes, limit) = (sample_bytes(), each(none, some(0)))
   for at in 0..bytes.size {
     var changed = copy bytes
     for _ in 1..256 {
       changed[at] +%= 1
       match at {
-        0..=7 => expect Collection.load(changed) fails :not_a_collection
-        8..=11 => expect Collection.load(changed) fails :unknown_version(_)
-        else => expect Collection.load(changed) fails :damaged
+        0..=7 => expect Collection.load(changed, limit) fails :not_a_collection
+        8..=11 => expect Collection.load(changed, limit) fails :unknown_version(_)
+        else => expect Collection.load(changed, limit) fails :damaged
       }
     }
   }
@@ -166,4 +171,45 @@ test "so are bytes with several changes" (seed: u32) {
     body = mutated(edit rng, bytes[..bytes.size - 4], 1 + rng.below(3), [0, 1, 2, 8, 'e', 255])
     expect_refused_or_right(sealed(body))
   }
+}
+
+test "the limit is on the members' total length" {
+  expect Collection.load(sample_bytes(), limit: each(26, Int.max_value())).count() == 3
+  for limit in [25, 23, 0, -1, Int.min_value()] {
+    expect Collection.load(sample_bytes(), limit) fails :over_limit(limit)
+  }
+
+  expect Collection.load(Collection.new("").save(), limit: 0).count() == 0
+
+  var message = ""
+  _ = Collection.load(sample_bytes(), limit: 25) catch e { message = "{e}" }
+  expect message == "the members' total length is over the limit of 25"
+}
+
+test "the limit is checked after the layout and the names, and before the reference is searched" {
+  late = divided_member("a", twice, [copied(9, 17)])
+  outside = divided_member("a", twice, [copied(10, 18)])
+  expect Collection.load(file(twice, 1, late), limit: 7) fails :over_limit(7)
+  expect Collection.load(file(twice, 1, outside), limit: 7) fails :damaged
+  expect Collection.load(file(twice, 2, late + late), limit: 7) fails :damaged
+}
+
+test "a member of 100 MB is refused, loaded and saved in 2 MB of memory" {
+  var rng = random.new(0)
+  reference = rng.bytes(50_000)
+  bytes = file(reference, 1, divided_member("", reference, List.filled(2000, copied(0, 50_000))))
+  tasks.isolated(limits: tasks.Limits { memory: 2_000_000 }, () => {
+    expect Collection.load(bytes, limit: 99_999_999) fails :over_limit(99_999_999)
+    loaded = Collection.load(bytes)
+    expect loaded.at(0, 99_999_999) == reference.last() and loaded.save() == bytes
+  })
+}
+
+test "saving, or refusing what's over the limit, takes less memory than an index would" {
+  var rng = random.new(0), collection = Collection.new(rng.bytes(200_000))
+  collection.add("XYZ")
+  collection.drop_index()
+  tasks.isolated(limits: tasks.Limits { memory: 1_200_000 }, () => {
+    expect Collection.load(collection.save(), limit: 2) fails :over_limit(2)
+  })
 }
