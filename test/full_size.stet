@@ -1,5 +1,6 @@
 // Stores thousands of near-identical sequences, checks what they read back as, how they're divided
-// and how much room they take, and prints how long each job took.
+// and how much room they take, saves and loads them, and prints how long each job took.
+import crc
 import random
 import variants { Collection }
 
@@ -134,17 +135,73 @@ fn check_index_is_reused(reference: [u8]) {
   check(later < first, "adding doesn't build the index again")
 }
 
+fn check_saved(collection: Collection, original: [u8], alphabet: [u8]) {
+  var bytes = List<u8>(), loaded = Collection.new("")
+  timed("save", () => { bytes = collection.save() })
+  timed("load {bytes.size} bytes", () => { loaded = Collection.load(bytes) })
+
+  var bound = original.size + 64
+  for id in 0..member_count {
+    name = "s{id}"
+    bound += collection.stored_size(id) + name.size + 32
+    check(loaded.id_of(name) == id and loaded.name(id) == name, "a name outlasts a save")
+    check(loaded.pieces(id) == collection.pieces(id), "a member loads as the same pieces")
+  }
+
+  check(bytes.size <= bound, "the saved bytes are within their bound")
+  check(loaded.total_size() == collection.total_size(), "a loaded collection has no index")
+  check(loaded.save() == bytes, "a loaded collection saves as the same bytes")
+  check_members(loaded, original, alphabet)
+}
+
+// Scanning 100,000 names would take thousands of times as long as scanning one.
+fn check_names_are_not_scanned() {
+  var few = Collection.new(""), many = Collection.new("")
+  few.add_named("s50000", "")
+  for id in 0..100_000 { many.add_named("s{id}", "") }
+  among_few = best_time(() => check(few.id_of("s{50_000}") == 0, "a name is found"))
+  among_many = best_time(() => check(many.id_of("s{50_000}") == 50_000, "a name is found"))
+  check(among_many < among_few * 100, "finding a name doesn't scan the members")
+}
+
+// Says why a limit of 0 refuses one member that's this many copies of a reference of 64 MiB.
+fn refusal_of_copies(count: u64) -> Text {
+  size: u64 = 1 << 26
+  var bytes = Collection.new(List.filled(Int(size), u8(0))).save()
+  bytes.truncate(bytes.size - 12)  // Leaves off the count of members and the checksum.
+  bytes.put_be64(1)
+  bytes.put_be64(0)  // It has no name.
+  bytes.push(1)      // It's divided.
+  bytes.put_be64(count)
+  bytes.push(8)
+  for piece in 1..=count { bytes.put_be64(piece * size) }
+  bytes.push(1)
+  bytes.grow_by(Int(count), 0)
+  bytes.put_be64(0)  // It has no literals.
+  bytes.put_be32(crc.crc32(0, bytes))
+  _ = Collection.load(bytes, limit: 0) catch e { return "{e}" }
+  "it loads"
+}
+
+fn check_longest_member() {
+  check(refusal_of_copies(1 << 22).contains("over the limit"), "a member may have 2^48 items")
+  check(refusal_of_copies((1 << 22) + 1).contains("damaged"), "no member has more than 2^48 items")
+}
+
 fn run(title: Str, original: [u8], alphabet: [u8]) {
   Console.print("{member_count} {title} of {reference_size} bytes, with {changes} changes each")
   var collection = Collection.new(original), rng = random.new(0)
   timed("make and add them", () => {
-    for id in 0..member_count { collection.add(variant(original, id, alphabet)) }
+    for id in 0..member_count {
+      collection.add_named("s{id}", variant(original, id, alphabet))
+    }
   })
 
   with_index = collection.total_size()
   collection.drop_index()
   Console.print("  room: {collection.total_size()} bytes, or {with_index} with the index")
   check_members(collection, original, alphabet)
+  check_saved(collection, original, alphabet)
 
   // README.md says that the index is a little over four times the size of such a reference.
   index_size = with_index - collection.total_size()
@@ -182,6 +239,8 @@ fn main() {
   genome = random_sequence(edit rng, reference_size, "ACGT")
   check_many_pieces(genome)
   check_index_is_reused(genome[..100_000])
+  check_names_are_not_scanned()
+  check_longest_member()
   run("genomes", genome, "ACGTN")
   run("device dumps", device_dump(edit rng), List.filled_by(256, byte => u8(byte)))
 }

@@ -1,0 +1,36 @@
+// Checks that loading a collection takes at most twice as long as making it afresh.
+import random
+import variants { Collection }
+
+// Takes the best of several tries at each, in turn, so that a busy machine slows both alike.
+fn check_load_time(title: Str, reference: [u8], sequence: [u8], count: Int) {
+  var making = 1h, loading = 1h
+  for _ in 0..5 {
+    started = Clock.monotonic()
+    var collection = Collection.new(reference)
+    for id in 0..count { collection.add_named("s{id}", sequence) }
+    making = min(making, Clock.monotonic() - started)
+
+    bytes = collection.save()
+    saved = Clock.monotonic()
+    if Collection.load(bytes).count() != count { panic("a member was lost") }
+    loading = min(loading, Clock.monotonic() - saved)
+  }
+
+  Console.print("{count} {title}: {making} to make, and {loading} to load")
+  if loading > making * 2 { panic("loading took over twice as long as making it afresh") }
+}
+
+fn with_gaps(genome: [u8], spacing: Int) -> List<u8> {
+  List.filled_by(genome.size, at => if at % spacing == 0 { 'N' } else { genome[at] })
+}
+
+fn main() {
+  var rng = random.new(0)
+  genome = List.filled_by(1_000_000, _ => "ACGT".bytes[rng.below(4)])
+  check_load_time("near members", genome, with_gaps(genome, 10_000), 500)
+  check_load_time("members of many pieces", genome, with_gaps(genome, 40), 5)
+  check_load_time("plain members", genome[..1000], rng.bytes(100_000), 200)
+  check_load_time("members that share no byte", genome[..1000], genome.lower_ascii(), 100)
+  check_load_time("short members", genome[..100], genome[10..60], 200_000)
+}
