@@ -170,6 +170,10 @@ pub fn Collection.save(self) -> List<u8> { saved.write(@reference, @members, @na
 // Returns the collection that saves as these bytes, with no index, or refuses them if none does.
 // A few bytes can describe enormous members, so the limit, if any, is on their total length.
 pub fn Collection.load(bytes: [u8], limit: Int? = none) -> Collection fails LoadProblem {
+  claim if succeeds { result.index is none }
+  claim never panics except ["deep recursion"]
+  claim terminates
+
   Contents { reference, members, names } = saved.read(bytes)
   if limit is some(most) and is_over(members, most) { fail :over_limit(most) }
 

@@ -1,11 +1,12 @@
 // A sequence that's divided into stretches copied from a reference, and runs of literals.
 
-part proofs/sizes
+part proofs/greedy, proofs/sizes
 
 import ./index { Index, Reference }
 import ./numbers { Numbers }
 import ./rules {
-  divided_size, ends_of, first_piece, greedy_pieces, literal_count, size_of, sources_of, table_size,
+  divided_size, ends_of, first_piece, fits, greedy_pieces, literal_count, match_size, size_of,
+  sources_of, table_size,
 }
 
 pub type Piece = copied(Stretch) | literals(List<u8>)
@@ -108,6 +109,8 @@ pub fn Division.from_tables(
   literals: [u8],
 ) -> Division? {
   require ends.size() == sources.size()
+  claim if result is some(done) { done.reference == reference and fits(done.sequence) }
+  claim never panics
 
   var division = Division { reference }
   for piece in 0..ends.size() {
@@ -134,23 +137,45 @@ pub fn Division.from_tables(
 // Whether these are the pieces that `divide` would make. Which piece comes next depends only on its
 // own bytes and the one after them, so this never unpacks more, however long the sequence is.
 pub fn Division.is_greedy(self, index: Index) -> Bool {
+  proved require index.reference == @reference and fits(@sequence)
+
+  spec greedy = greedy_pieces(@reference, @sequence)
+  claim result == (@pushed == greedy)
+  claim never panics
+  claim terminates
+
   var text = List<u8>()
   for piece in 0..@ends.size() {
-    (source, bytes) = (@sources.at(piece), @bytes_of(piece))
+    invariant greedy == @pushed[..piece] + greedy_pieces(@reference, @sequence[@start_of(piece)..])
+
+    bytes = @bytes_of(piece)
     text.clear()
-    text.reserve_exact(bytes.size + 1)
+    text.reserve_exact(min(bytes.size + 1, @length()))
     text.extend(bytes)
     if piece + 1 < @ends.size() { text.push(@bytes_of(piece + 1)[0]) }
 
-    if source < @reference.size {
-      if index.best_start(text) != source { return false }
-      if @reference[source..].common_prefix(text).size != bytes.size { return false }
-    } else if index.count_absent(text) != bytes.size {
-      return false
-    }
+    spec rest = @sequence[@start_of(piece)..]
+    prove text == rest[..min(bytes.size + 1, rest.size)]
+    proof first_piece_is_local(@reference, rest, bytes.size)
+    prove greedy[piece] == first_piece(@reference, rest)
+    if not @is_first_piece(piece, index, text) { return false }
+    prove @pushed[piece] == first_piece(@reference, rest)
+    prove @sequence[@start_of(piece + 1)..] == rest[size_of(@pushed[piece])..]
   }
 
   true
+}
+
+// Whether `divide` would begin a text with this piece, given that the text begins with its bytes.
+fn Division.is_first_piece(self, piece: Int, index: Index, text: [u8]) -> Bool {
+  proved require 0 <= piece < @ends.size() and index.reference == @reference
+  proved require @bytes_of(piece).is_prefix_of(text)
+  claim result == (@pushed[piece] == first_piece(@reference, text))
+  claim never panics
+
+  (source, size) = (@sources.at(piece), @bytes_of(piece).size)
+  if source >= @reference.size { return index.count_absent(text) == size }
+  index.best_start(text) == source and @reference[source..].common_prefix(text).size == size
 }
 
 fn Division.push_copy(edit self, start: Size, size: Size) {

@@ -23,6 +23,11 @@ pub spec fn Member.is_against(self, reference: Reference) -> Bool {
   }
 }
 
+// Whether the member could be read, and any copies in it are from this reference.
+pub spec fn Member.refers_to(self, reference: Reference) -> Bool {
+  fits(@sequence()) and if self is :divided(division) { division.reference == reference }
+}
+
 pub fn Member.new(index: Index, sequence: [u8]) -> Member {
   claim result.is_against(index.reference) and result.sequence() == sequence
   claim result.stored_size() <= sequence.size
@@ -37,6 +42,10 @@ pub fn Member.new(index: Index, sequence: [u8]) -> Member {
 
 // Whether it's stored just as `Member.new` would store its sequence.
 pub fn Member.keeps_rules(self, index: Index) -> Bool {
+  proved require @refers_to(index.reference)
+  claim result == (@is_against(index.reference) and @stored_size() <= @sequence().size)
+  claim never panics
+
   match self {
     :plain(bytes) => divide(index, bytes, budget: bytes.size) is none
     :divided(division) => division.stored_size() <= division.length() and division.is_greedy(index)

@@ -33,6 +33,10 @@ pub LoadProblem is Shown {
 // What well-formed bytes hold. Its members may not be stored as the rules say.
 pub data Contents { reference: Reference, members: List<Member>, names: Names }
 
+pub spec fn Contents.is_whole(self) -> Bool {
+  @names.by_id.size == @members.size and every member in @members { member.refers_to(@reference) }
+}
+
 // ## Writing
 
 pub fn write(reference: [u8], members: [Member], names: Names) -> List<u8> {
@@ -92,6 +96,9 @@ fn put_sized(edit out: List<u8>, bytes: [u8]) {
 
 // Accepts just the bytes that `write` makes. It unpacks no member, and searches nothing.
 pub fn read(bytes: [u8]) -> Contents fails LoadProblem {
+  claim if succeeds { result.is_whole() }
+  claim never panics
+
   if not bytes.starts_with(mark) { fail :not_a_collection }
 
   // The version comes before the checksum, since another version may have another kind.
@@ -111,6 +118,8 @@ pub fn read(bytes: [u8]) -> Contents fails LoadProblem {
 type Malformed {}
 
 fn read_contents(edit input: Cursor) -> Contents {
+  claim if succeeds { result.is_whole() }
+
   reference = Frozen.of(copy read_sized(edit input))
 
   // Nothing is reserved for a count, so a false one just runs out of bytes.
@@ -132,6 +141,8 @@ fn read_name(edit input: Cursor) -> Str? {
 }
 
 fn read_member(edit input: Cursor, reference: Reference) -> Member {
+  claim if succeeds { result.refers_to(reference) }
+
   form = input.u8()
   if form == plain_form { return :plain(copy read_sized(edit input)) }
   if form != divided_form { fail Malformed {} }
@@ -144,6 +155,8 @@ fn read_member(edit input: Cursor, reference: Reference) -> Member {
 }
 
 fn read_table(edit input: Cursor, count: Size) -> Numbers {
+  claim if succeeds { result.size() == count }
+
   width = input.u8()
   if width is not (1 | 2 | 4 | 8) { fail Malformed {} }
 
