@@ -7,6 +7,7 @@ pub module
 
 import ./internal/division
 import ./internal/index { Index, Reference }
+import ./internal/layout { saved_bytes }
 import ./internal/member { Member }
 import ./internal/names { Names }
 import ./internal/rules { greedy_pieces, is_index_size, items_of, size_if_divided }
@@ -165,7 +166,19 @@ pub fn Collection.drop_index(edit self) {
 
 // Returns bytes that hold the reference, the members and their names, but no index. They're the
 // same whenever those are, and making them unpacks no member.
-pub fn Collection.save(self) -> List<u8> { saved.write(@reference, @members, @names) }
+pub fn Collection.save(self) -> List<u8> {
+  claim result == saved_bytes(@reference, @added(), @given_names())
+  claim result.size
+    <= @reference.size
+      + 64
+      + range_list(0, @count())
+        .sum(id => @members[id].stored_size() + (@given_names()[id]?.size else 0) + 32)
+  claim Index.new never called and Member.slice never called
+  claim never panics
+  claim terminates
+
+  saved.write(@reference, @members, @names)
+}
 
 // Returns the collection that saves as these bytes, with no index, or refuses them if none does.
 // A few bytes can describe enormous members, so the limit, if any, is on their total length.

@@ -5,8 +5,8 @@ part proofs/greedy, proofs/sizes
 import ./index { Index, Reference }
 import ./numbers { Numbers }
 import ./rules {
-  divided_size, ends_of, first_piece, fits, greedy_pieces, literal_count, match_size, size_of,
-  sources_of, table_size,
+  divided_size, ends_of, first_piece, fits, greedy_pieces, literal_count, literals_of, match_size,
+  size_of, sources_of, table_size,
 }
 
 pub type Piece = copied(Stretch) | literals(List<u8>)
@@ -32,7 +32,7 @@ pub type Division {
   // The tables hold the pieces that were pushed.
   claim @pushed.size == @ends.size() and every i, piece in @pushed { @holds(i, piece) }
   claim @ends.values() == ends_of(@pushed) and @sources.values() == sources_of(@reference, @pushed)
-  claim @literals.size == literal_count(@pushed)
+  claim @literals.size == literal_count(@pushed) and @literals == literals_of(@pushed)
 
 spec fn Division.holds(self, i: Int, piece: Piece) -> Bool {
   require 0 <= i < @ends.size() == @sources.size()

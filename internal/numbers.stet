@@ -3,6 +3,7 @@
 
 must only panic explicitly
 
+import ./layout { width_of }
 import ./rules { table_size }
 
 pub type Numbers { cells: Cells }
@@ -57,6 +58,8 @@ pub inline fn Numbers.at(self, index: Int) -> Size {
 
 // The bytes that each number takes.
 pub fn Numbers.width(self) -> u8 {
+  claim result == width_of(@values())
+
   match @cells {
     :of8(_) => 1
     :of16(_) => 2

@@ -122,6 +122,11 @@ pub spec fn literal_count(pieces: [Piece]) -> Int {
   pieces.sum(piece => if piece is :literals(run) { run.size } else { 0 })
 }
 
+// All the pieces' literals, in order.
+pub spec fn literals_of(pieces: [Piece]) -> [u8] {
+  pieces.flat_map(piece => if piece is :literals(run) { run } else { [] })
+}
+
 // Where each piece ends in the sequence.
 pub spec fn ends_of(pieces: [Piece]) -> [Int] {
   range_list(0, pieces.size).map(i => pieces[..i + 1].sum(piece => size_of(piece)))

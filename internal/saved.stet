@@ -4,6 +4,7 @@ import crc
 import cursor { Cursor }
 import ./division { Division }
 import ./index { Reference }
+import ./layout
 import ./member { Member }
 import ./names { Names }
 import ./numbers { Numbers }
@@ -37,10 +38,25 @@ pub spec fn Contents.is_whole(self) -> Bool {
   @names.by_id.size == @members.size and every member in @members { member.refers_to(@reference) }
 }
 
+// A member's bytes in the form that it has, whether or not that's the right one.
+pub spec fn form_bytes(member: Member) -> [u8] {
+  match member {
+    :plain(bytes) => layout.plain(bytes)
+    :divided(division) => layout.divided(division.reference, division.pushed)
+  }
+}
+
 // ## Writing
 
 pub fn write(reference: [u8], members: [Member], names: Names) -> List<u8> {
   require names.by_id.size == members.size
+  claim result == layout.sealed(layout.contents(reference, names.by_id, members.map(form_bytes)))
+  claim result.size
+    <= reference.size
+      + 32
+      + range_list(0, members.size)
+        .sum(id => members[id].stored_size() + (names.by_id[id]?.size else 0) + 27)
+  claim never panics
 
   var out = List<u8>()
   out.extend(mark)
@@ -48,6 +64,17 @@ pub fn write(reference: [u8], members: [Member], names: Names) -> List<u8> {
   put_sized(edit out, reference)
   out.put_be64(u64(members.size))
   for id, member in members {
+    invariant out
+      == layout.header()
+        + layout.sized(reference)
+        + layout.number(members.size, 8)
+        + layout.first_members(names.by_id, members.map(form_bytes), id)
+    invariant out.size
+      <= reference.size
+        + 28
+        + range_list(0, id)
+          .sum(done => members[done].stored_size() + (names.by_id[done]?.size else 0) + 27)
+
     put_sized(edit out, names.by_id[id] else "")
     put_member(edit out, member)
   }
@@ -57,6 +84,10 @@ pub fn write(reference: [u8], members: [Member], names: Names) -> List<u8> {
 }
 
 fn put_member(edit out: List<u8>, member: Member) {
+  claim out == old out + form_bytes(member)
+  claim out.size <= old out.size + member.stored_size() + 27
+  claim never panics
+
   match member {
     :plain(bytes) => {
       out.push(plain_form)
@@ -73,12 +104,25 @@ fn put_member(edit out: List<u8>, member: Member) {
 }
 
 fn put_table(edit out: List<u8>, numbers: Numbers) {
+  claim out == old out + layout.table_of(numbers.values())
+  claim out.size == old out.size + 1 + numbers.stored_size()
+  claim never panics
+
   width = numbers.width()
   out.push(width)
-  for index in 0..numbers.size() { put_number(edit out, numbers.at(index), width) }
+  for index in 0..numbers.size() {
+    invariant out == old out + [width] + layout.cells(numbers.values()[..index], width)
+    invariant out.size == old out.size + 1 + index * width
+
+    put_number(edit out, numbers.at(index), width)
+  }
 }
 
 fn put_number(edit out: List<u8>, number: Size, width: u8) {
+  proved require (width is 1 | 2 | 4 | 8) and number < 1 << (8 * width)
+  claim out == old out + layout.number(number, width)
+  claim never panics
+
   match width {
     1 => out.push(u8(number))
     2 => out.put_be16(u16(number))
@@ -88,6 +132,8 @@ fn put_number(edit out: List<u8>, number: Size, width: u8) {
 }
 
 fn put_sized(edit out: List<u8>, bytes: [u8]) {
+  claim out == old out + layout.sized(bytes)
+
   out.put_be64(u64(bytes.size))
   out.extend(bytes)
 }
