@@ -71,6 +71,19 @@ pub spec fn Collection.added(self) -> [[u8]] { @members.map(member => member.seq
 // The name that each member was added under, if any, by id.
 pub spec fn Collection.given_names(self) -> [Text?] { @names.by_id }
 
+// Whether these are the bytes that the README's layout gives for the collection.
+pub spec fn Collection.saves_as(self, bytes: [u8]) -> Bool {
+  bytes == saved_bytes(@reference, @added(), @given_names())
+}
+
+pub spec fn Collection.is_within(self, limit: Int?) -> Bool {
+  if limit is some(most) { @added().sum(sequence => sequence.size) <= most }
+}
+
+spec fn Collection.contents(self) -> Contents {
+  Contents { reference: @reference, members: @members, names: @names }
+}
+
 // Makes an empty collection, with its own copy of the reference.
 pub fn Collection.new(reference: [u8]) -> Collection {
   claim result.reference == reference and result.added().size == 0
@@ -167,7 +180,7 @@ pub fn Collection.drop_index(edit self) {
 // Returns bytes that hold the reference, the members and their names, but no index. They're the
 // same whenever those are, and making them unpacks no member.
 pub fn Collection.save(self) -> List<u8> {
-  claim result == saved_bytes(@reference, @added(), @given_names())
+  claim @saves_as(result)
   claim result.size
     <= @reference.size
       + 64
@@ -183,11 +196,58 @@ pub fn Collection.save(self) -> List<u8> {
 // Returns the collection that saves as these bytes, with no index, or refuses them if none does.
 // A few bytes can describe enormous members, so the limit, if any, is on their total length.
 pub fn Collection.load(bytes: [u8], limit: Int? = none) -> Collection fails LoadProblem {
-  claim if succeeds { result.index is none }
+  claim if succeeds {
+    result.saves_as(bytes) and result.is_within(limit) and result.index is none
+  }
+
+  // Whatever was saved loads as the same collection, unless it's over the limit.
+  claim every other: Collection {
+    if other.saves_as(bytes) {
+      if other.is_within(limit) {
+        succeeds
+          and result.reference == other.reference
+          and result.added() == other.added()
+          and result.given_names() == other.given_names()
+      } else {
+        fails :over_limit(_)
+      }
+    }
+  }
+
   claim never panics except ["deep recursion"]
   claim terminates
 
+  prove every other: Collection {
+    if other.saves_as(bytes) {
+      other.contents().is_whole() and bytes == layout.sealed(other.contents().bytes())
+    }
+  }
+
   Contents { reference, members, names } = saved.read(bytes)
+  prove every other: Collection {
+    if other.saves_as(bytes) {
+      Contents { reference, members, names }.is_like(other.contents())
+    }
+  }
+
+  prove every other: Collection {
+    if other.saves_as(bytes) { members.map(member => member.sequence()) == other.added() }
+  }
+
+  prove every other: Collection {
+    if other.saves_as(bytes) {
+      every member in members {
+        member.is_against(reference) and member.stored_size() <= member.sequence().size
+      }
+    }
+  }
+
+  prove every other: Collection {
+    if other.saves_as(bytes) {
+      members.sum(member => member.sequence().size) == other.added().sum(sequence => sequence.size)
+    }
+  }
+
   if limit is some(most) and is_over(members, most) { fail :over_limit(most) }
 
   // As when a collection is made afresh, an index is only built if there's a member.
@@ -424,6 +484,8 @@ fn check_range(start: Int, end: Int, length: Size) fails Problem {
 
 // Whether the members' total length is over the limit. It counts down, since the total may not fit.
 fn is_over(members: [Member], limit: Int) -> Bool {
+  claim result == (members.sum(member => member.sequence().size) > limit)
+
   var left = limit
   for member in members {
     if left < member.length() { return true }

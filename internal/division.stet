@@ -1,6 +1,6 @@
 // A sequence that's divided into stretches copied from a reference, and runs of literals.
 
-part proofs/greedy, proofs/sizes
+part proofs/greedy, proofs/sizes, proofs/tables
 
 import ./index { Index, Reference }
 import ./numbers { Numbers }
@@ -109,17 +109,47 @@ pub fn Division.from_tables(
   literals: [u8],
 ) -> Division? {
   require ends.size() == sources.size()
-  claim if result is some(done) { done.reference == reference and fits(done.sequence) }
+  claim if result is some(done) { done.has_tables(reference, ends, sources, literals) }
+  claim every other: Division {
+    if other.has_tables(reference, ends, sources, literals) {
+      result is some(done) and done.pushed == other.pushed and done.sequence == other.sequence
+    }
+  }
+
   claim never panics
 
   var division = Division { reference }
   for piece in 0..ends.size() {
+    invariant division.reference == reference and fits(division.sequence)
+    invariant division.ends.values() == ends.values()[..piece]
+    invariant division.sources.values() == sources.values()[..piece]
+    invariant division.literals.is_prefix_of(literals)
+    invariant every other: Division {
+      if other.has_tables(reference, ends, sources, literals) {
+        division.literals.size == literal_count(other.pushed[..piece])
+      }
+    }
+
     (source, size) = (sources.at(piece), ends.at(piece) - division.length())
+    used = division.literals.size
+    prove every other: Division {
+      if other.has_tables(reference, ends, sources, literals) {
+        after = literal_count(other.pushed[..piece + 1])
+        size > 0
+          and ends.at(piece) <= Size.max_items()
+          and if source + size <= reference.size {
+            after == used
+          } else {
+            source == reference.size + used and used + size == after <= literals.size
+          }
+      }
+    } by {
+      source_is_valid(other, piece)
+    }
 
     // A sequence that's too long for any list can't have been added, and could never be read.
     if size <= 0 or ends.at(piece) > Size.max_items() { return none }
 
-    used = division.literals.size
     if source + size <= reference.size {
       division.push_copy(source, size)
     } else if source == reference.size + used and used + size <= literals.size {
@@ -130,8 +160,30 @@ pub fn Division.from_tables(
   }
 
   if division.literals.size < literals.size { return none }
+  prove every other: Division {
+    if other.has_tables(reference, ends, sources, literals) {
+      division.pushed == other.pushed and division.sequence == other.sequence
+    }
+  } by {
+    tables_settle_pieces(division, other)
+  }
+
   division.shrink_to_fit()
   division
+}
+
+pub spec fn Division.has_tables(
+  self,
+  reference: Reference,
+  ends: Numbers,
+  sources: Numbers,
+  literals: [u8],
+) -> Bool {
+  @reference == reference
+    and fits(@sequence)
+    and @ends.values() == ends.values()
+    and @sources.values() == sources.values()
+    and @literals == literals
 }
 
 // Whether these are the pieces that `divide` would make. Which piece comes next depends only on its

@@ -28,6 +28,16 @@ pub spec fn Member.refers_to(self, reference: Reference) -> Bool {
   fits(@sequence()) and if self is :divided(division) { division.reference == reference }
 }
 
+// Whether two members have the same sequence, and store it in the same way.
+pub spec fn Member.is_like(self, other: Member) -> Bool {
+  @sequence() == other.sequence() and match self {
+    :plain(_) => other is :plain(_)
+    :divided(ours) => other is :divided(theirs)
+      and ours.reference == theirs.reference
+      and ours.pushed == theirs.pushed
+  }
+}
+
 pub fn Member.new(index: Index, sequence: [u8]) -> Member {
   claim result.is_against(index.reference) and result.sequence() == sequence
   claim result.stored_size() <= sequence.size

@@ -1,5 +1,7 @@
 // The bytes that a collection is saved as. README.md gives their layout.
 
+part proofs/members
+
 import crc
 import cursor { Cursor }
 import ./division { Division }
@@ -36,6 +38,19 @@ pub data Contents { reference: Reference, members: List<Member>, names: Names }
 
 pub spec fn Contents.is_whole(self) -> Bool {
   @names.by_id.size == @members.size and every member in @members { member.refers_to(@reference) }
+}
+
+pub spec fn Contents.bytes(self) -> [u8] {
+  require @is_whole()
+
+  layout.contents(@reference, @names.by_id, @members.map(form_bytes))
+}
+
+pub spec fn Contents.is_like(self, other: Contents) -> Bool {
+  @reference == other.reference
+    and @names.by_id == other.names.by_id
+    and @members.size == other.members.size
+    and every id, member in @members { member.is_like(other.members[id]) }
 }
 
 // A member's bytes in the form that it has, whether or not that's the right one.
@@ -142,7 +157,13 @@ fn put_sized(edit out: List<u8>, bytes: [u8]) {
 
 // Accepts just the bytes that `write` makes. It unpacks no member, and searches nothing.
 pub fn read(bytes: [u8]) -> Contents fails LoadProblem {
-  claim if succeeds { result.is_whole() }
+  claim if succeeds { result.is_whole() and bytes == layout.sealed(result.bytes()) }
+  claim every other: Contents {
+    if other.is_whole() and bytes == layout.sealed(other.bytes()) {
+      succeeds and result.is_like(other)
+    }
+  }
+
   claim never panics
 
   if not bytes.starts_with(mark) { fail :not_a_collection }
@@ -165,29 +186,125 @@ type Malformed {}
 
 fn read_contents(edit input: Cursor) -> Contents {
   claim if succeeds { result.is_whole() }
+  claim if succeeds { old input.rest == result.bytes() + input.rest }
+  claim every other: Contents {
+    if other.is_whole() and (old input.rest).starts_with(other.bytes()) {
+      succeeds and result.is_like(other) and old input.rest == other.bytes() + input.rest
+    }
+  }
 
   reference = Frozen.of(copy read_sized(edit input))
-
-  // Nothing is reserved for a count, so a false one just runs out of bytes.
   count = read_number(edit input, 8)
+  prove every other: Contents {
+    if other.is_whole() and (old input.rest).starts_with(other.bytes()) {
+      other.is_at(input.rest, reference, count)
+    }
+  } by {
+    prove other.bytes()
+      == layout.sized(other.reference)
+        + layout.number(other.members.size, 8)
+        + other.first_bytes(other.members.size)
+    prove reference == other.reference
+    prove count == other.members.size
+  }
+
+  read_members(edit input, reference, count)
+}
+
+// Nothing is reserved for the count, so a false one just runs out of bytes.
+fn read_members(edit input: Cursor, reference: Reference, count: Size) -> Contents {
+  claim if succeeds {
+    result.is_at(old input.rest, reference, count)
+      and old input.rest == result.first_bytes(count) + input.rest
+  }
+
+  claim every other: Contents {
+    if other.is_at(old input.rest, reference, count) {
+      succeeds and result.is_like(other) and old input.rest == other.first_bytes(count) + input.rest
+    }
+  }
+
   var members = List<Member>(), names = Names.new()
-  for _ in 0..count {
-    name = read_name(edit input)
+  for id in 0..count {
+    invariant members.size == id and names.by_id.size == id
+    invariant every member in members { member.refers_to(reference) }
+    invariant old input.rest == first_bytes(names.by_id, members, id) + input.rest
+    invariant every other: Contents {
+      if other.is_at(old input.rest, reference, count) {
+        names.by_id == other.names.by_id[..id]
+          and (every done, member in members { member.is_like(other.members[done]) })
+          and old input.rest == other.first_bytes(id) + input.rest
+      }
+    }
+
+    prove every other: Contents {
+      if other.is_at(old input.rest, reference, count) {
+        next = entry_bytes(other.names.by_id[id], other.members[id])
+        other.names.by_id[id] != ""
+          and other.members[id].refers_to(reference)
+          and next.is_prefix_of(input.rest)
+          and other.first_bytes(id + 1) == other.first_bytes(id) + next
+      }
+    } by {
+      next_member(other.names.by_id, other.members, id, old input.rest, input.rest)
+    }
+
+    (name, member) = read_entry(edit input, reference)
     if name is some(text) and names.id_of(text) is not none { fail Malformed {} }
+    proof one_more_member(names.by_id, members, name, member)
     names.push(name)
-    members.push(read_member(edit input, reference))
+    members.push(member)
   }
 
   Contents { reference, members, names }
 }
 
+fn read_entry(edit input: Cursor, reference: Reference) -> (Str?, Member) {
+  claim if succeeds { result.0 != "" and result.1.refers_to(reference) }
+  claim if succeeds {
+    old input.rest == entry_bytes(result.0, result.1) + input.rest
+  }
+
+  claim every name: Text? {
+    every member: Member {
+      if name != ""
+          and member.refers_to(reference)
+          and entry_bytes(name, member).is_prefix_of(old input.rest) {
+        succeeds
+          and result.0 == name
+          and result.1.is_like(member)
+          and old input.rest == entry_bytes(name, member) + input.rest
+      }
+    }
+  }
+
+  name = read_name(edit input)
+  (name, read_member(edit input, reference))
+}
+
 fn read_name(edit input: Cursor) -> Str? {
+  claim if succeeds {
+    result != "" and old input.rest == layout.sized(result else "") + input.rest
+  }
+
+  claim every other: Text? {
+    if other != "" and (old input.rest).starts_with(layout.name(other)) {
+      succeeds and result == other
+    }
+  }
+
   name = read_sized(edit input).utf8() else fail Malformed {}
   if name.is_empty() { none } else { name }
 }
 
 fn read_member(edit input: Cursor, reference: Reference) -> Member {
   claim if succeeds { result.refers_to(reference) }
+  claim if succeeds { old input.rest == form_bytes(result) + input.rest }
+  claim every other: Member {
+    if other.refers_to(reference) and (old input.rest).starts_with(form_bytes(other)) {
+      succeeds and result.is_like(other)
+    }
+  }
 
   form = input.u8()
   if form == plain_form { return :plain(copy read_sized(edit input)) }
@@ -202,12 +319,31 @@ fn read_member(edit input: Cursor, reference: Reference) -> Member {
 
 fn read_table(edit input: Cursor, count: Size) -> Numbers {
   claim if succeeds { result.size() == count }
+  claim if succeeds {
+    old input.rest == layout.table_of(result.values()) + input.rest
+  }
+
+  claim every other: Numbers {
+    if other.size() == count and (old input.rest).starts_with(layout.table_of(other.values())) {
+      succeeds and result.values() == other.values()
+    }
+  }
 
   width = input.u8()
   if width is not (1 | 2 | 4 | 8) { fail Malformed {} }
 
   var numbers = Numbers.new()
-  for _ in 0..count { numbers.push(read_number(edit input, width)) }
+  for index in 0..count {
+    invariant numbers.size() == index
+    invariant old input.rest == [width] + layout.cells(numbers.values(), width) + input.rest
+    invariant every other: Numbers {
+      if other.size() == count and (old input.rest).starts_with(layout.table_of(other.values())) {
+        numbers.values() == other.values()[..index]
+      }
+    }
+
+    numbers.push(read_number(edit input, width))
+  }
 
   // A table that's wider than it has to be wouldn't save as the same bytes.
   if numbers.width() != width { fail Malformed {} }
@@ -215,6 +351,14 @@ fn read_table(edit input: Cursor, count: Size) -> Numbers {
 }
 
 fn read_number(edit input: Cursor, width: u8) -> Size {
+  proved require width is 1 | 2 | 4 | 8
+  claim if succeeds { old input.rest == layout.number(result, width) + input.rest }
+  claim every other: Size {
+    if other < 1 << (8 * width) and (old input.rest).starts_with(layout.number(other, width)) {
+      succeeds and result == other
+    }
+  }
+
   match width {
     1 => input.u8()
     2 => input.be16()
@@ -224,6 +368,11 @@ fn read_number(edit input: Cursor, width: u8) -> Size {
 }
 
 fn read_sized(edit input: Cursor) -> [u8] {
+  claim if succeeds { old input.rest == layout.sized(result) + input.rest }
+  claim every other: List<u8> {
+    if (old input.rest).starts_with(layout.sized(other)) { succeeds and result == other }
+  }
+
   size = read_number(edit input, 8)
   input.bytes(size)
 }
