@@ -214,6 +214,18 @@ pub fn Collection.load(bytes: [u8], limit: Int? = none) -> Collection fails Load
     }
   }
 
+  // Saved bytes that were cut short, lengthened or changed in one byte are refused for that.
+  claim every other: Collection {
+    if layout.is_spoiled(bytes, saved_bytes(other.reference, other.added(), other.given_names())) {
+      fails and not fails :over_limit(_)
+    }
+  }
+
+  claim (fails :not_a_collection) == not layout.mark().is_prefix_of(bytes)
+  claim (fails :unknown_version(_)) == (layout.version_of(bytes) is some(found) and found != 1)
+  claim if fails :unknown_version(found) { layout.version_of(bytes) == found }
+  claim if fails :over_limit(most) { limit == most and Index.new never called }
+
   claim never panics except ["deep recursion"]
   claim terminates
 
@@ -224,6 +236,12 @@ pub fn Collection.load(bytes: [u8], limit: Int? = none) -> Collection fails Load
   }
 
   Contents { reference, members, names } = saved.read(bytes)
+  prove every other: Collection {
+    not layout.is_spoiled(bytes, saved_bytes(other.reference, other.added(), other.given_names()))
+  } by {
+    saved.damage_shows(Contents { reference, members, names }, other.contents())
+  }
+
   prove every other: Collection {
     if other.saves_as(bytes) {
       Contents { reference, members, names }.is_like(other.contents())

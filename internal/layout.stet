@@ -13,6 +13,24 @@ pub spec fn saved_bytes(reference: [u8], sequences: [[u8]], names: [Text?]) -> [
   sealed(contents(reference, names, sequences.map(sequence => form_of(reference, sequence))))
 }
 
+// Whether the bytes are the original ones cut short, with more appended, or with one changed.
+pub spec fn is_spoiled(bytes: [u8], original: [u8]) -> Bool {
+  opaque
+
+  if bytes.size == original.size {
+    any at in 0..bytes.size {
+      bytes[at] != original[at] and bytes == original.with_item_at(at, bytes[at])
+    }
+  } else {
+    bytes.is_prefix_of(original) or original.is_prefix_of(bytes)
+  }
+}
+
+// The version that the bytes say they have, if they begin with the mark and a version.
+pub spec fn version_of(bytes: [u8]) -> Int? {
+  if mark().is_prefix_of(bytes) and bytes.size >= 12 { big_endian(bytes[8..12]) } else { none }
+}
+
 pub spec fn mark() -> [u8] { [u8(0x89)] + "VARIANT".bytes }
 pub spec fn header() -> [u8] { mark() + number(1, 4) }
 

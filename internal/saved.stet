@@ -1,6 +1,6 @@
 // The bytes that a collection is saved as. README.md gives their layout.
 
-part proofs/members
+part proofs/damage, proofs/members
 
 import crc
 import cursor { Cursor }
@@ -164,6 +164,10 @@ pub fn read(bytes: [u8]) -> Contents fails LoadProblem {
     }
   }
 
+  claim (fails :not_a_collection) == not layout.mark().is_prefix_of(bytes)
+  claim (fails :unknown_version(_)) == (layout.version_of(bytes) is some(found) and found != 1)
+  claim if fails :unknown_version(found) { layout.version_of(bytes) == found }
+  claim never fails :over_limit(_)
   claim never panics
 
   if not bytes.starts_with(mark) { fail :not_a_collection }
