@@ -208,8 +208,6 @@ fn read_contents(edit input: Cursor) -> Contents {
       == layout.sized(other.reference)
         + layout.number(other.members.size, 8)
         + other.first_bytes(other.members.size)
-    prove reference == other.reference
-    prove count == other.members.size
   }
 
   read_members(edit input, reference, count)
@@ -231,7 +229,6 @@ fn read_members(edit input: Cursor, reference: Reference, count: Size) -> Conten
   var members = List<Member>(), names = Names.new()
   for id in 0..count {
     invariant members.size == id and names.by_id.size == id
-    invariant every member in members { member.refers_to(reference) }
     invariant old input.rest == first_bytes(names.by_id, members, id) + input.rest
     invariant every other: Contents {
       if other.is_at(old input.rest, reference, count) {

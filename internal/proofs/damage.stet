@@ -9,8 +9,8 @@ pub proof fn damage_shows(one: Contents, other: Contents) {
   spec theirs = layout.sealed(other.bytes())
   claim not layout.is_spoiled(ours, theirs)
 
-  if ours.is_prefix_of(theirs) { none_begins_another(one, other) }
-  if theirs.is_prefix_of(ours) { none_begins_another(other, one) }
+  if ours.is_prefix_of(theirs) { none_begins_another(one, other) }  // Cut short.
+  if theirs.is_prefix_of(ours) { none_begins_another(other, one) }  // Lengthened.
   if ours.size == theirs.size {
     prove every at in 0..ours.size {
       if ours == theirs.with_item_at(at, ours[at]) { ours[at] == theirs[at] }
@@ -30,13 +30,10 @@ proof fn change_shows(one: [u8], other: [u8], at: Int) {
 
   claim ours[at] == theirs[at]
 
+  // A change before the checksum would have changed the checksum too.
   if at < one.size {
     prove one == other.with_item_at(at, one[at])
-    prove ours[one.size..] == theirs[one.size..]
-    prove layout.number(crc.crc32_of(0, one), 4) == layout.number(crc.crc32_of(0, other), 4)
     crc.crc32_shows_change(0, other, at, one[at])
-  } else {
-    prove one == other
   }
 }
 
@@ -49,7 +46,7 @@ proof fn none_begins_another(one: Contents, other: Contents) {
   spec bytes = layout.sealed(other.bytes())[header_size..]
   prove one.bytes().is_prefix_of(bytes) and other.bytes().is_prefix_of(bytes)
   fields_of(one, bytes)
-  fields_of(other, bytes)
+  fields_of(other, bytes)  // So they have as many members, starting at the same place.
   members_end_alike(one, other, one.members.size, bytes[16 + one.reference.size..])
 }
 
@@ -129,10 +126,6 @@ proof fn form_gives_its_size(member: Member, bytes: [u8]) {
       == [u8(1)] + layout.number(count, 8) + ends + sources + layout.sized(division.literals)
     prove number_at(bytes, 1, 8) == count
     size_of_cells(division.ends.values(), ends[0])
-    size_of_cells(division.sources.values(), sources[0])
-    prove ends.size == 1 + count * bytes[9]
-    prove sources.size == 1 + count * bytes[9 + ends.size]
-    prove number_at(bytes, 9 + ends.size + sources.size, 8) == division.literals.size
   }
 }
 

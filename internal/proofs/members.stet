@@ -56,7 +56,6 @@ proof fn next_member(names: [Text?], members: [Member], id: Int, bytes: [u8], re
   claim first_bytes(names, members, id + 1) == first_bytes(names, members, id) + next
   claim next.is_prefix_of(rest)
 
-  prove first_bytes(names, members, id + 1) == first_bytes(names, members, id) + next
   fewer_come_first(names, members, id + 1, members.size)
 }
 
@@ -65,9 +64,5 @@ proof fn fewer_come_first(names: [Text?], members: [Member], fewer: Int, more: I
   decreases more
   claim first_bytes(names, members, fewer).is_prefix_of(first_bytes(names, members, more))
 
-  if fewer < more {
-    fewer_come_first(names, members, fewer, more - 1)
-    prove first_bytes(names, members, more)
-      == first_bytes(names, members, more - 1) + entry_bytes(names[more - 1], members[more - 1])
-  }
+  if fewer < more { fewer_come_first(names, members, fewer, more - 1) }
 }

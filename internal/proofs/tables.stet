@@ -17,7 +17,6 @@ proof fn source_is_valid(division: Division, piece: Int) {
     source == division.reference.size + before and before + size == after <= division.literals.size
   }
 
-  prove division.holds(piece, division.pushed[piece]) and division.spells(piece)
   prove source == sources_of(division.reference, division.pushed)[piece]
 }
 
@@ -25,12 +24,7 @@ proof fn tables_settle_pieces(one: Division, other: Division) {
   require other.has_tables(one.reference, one.ends, one.sources, one.literals)
   claim one.sequence == other.sequence and one.pushed == other.pushed
 
-  prove every piece in 0..one.ends.size() {
-    one.ends.at(piece) == other.ends.at(piece) and one.sources.at(piece) == other.sources.at(piece)
-  }
-
   spell_alike(one, other, one.ends.size())
-  prove one.sequence == other.sequence
   prove every i in 0..one.pushed.size { one.pushed[i] == other.pushed[i] } by {
     prove one.holds(i, one.pushed[i]) and other.holds(i, other.pushed[i])
   }
