@@ -71,17 +71,12 @@ pub spec fn Collection.added(self) -> [[u8]] { @members.map(member => member.seq
 // The name that each member was added under, if any, by id.
 pub spec fn Collection.given_names(self) -> [Text?] { @names.by_id }
 
-// Whether these are the bytes that the README's layout gives for the collection.
-pub spec fn Collection.saves_as(self, bytes: [u8]) -> Bool {
-  bytes == saved_bytes(@reference, @added(), @given_names())
-}
+// The bytes that the README's layout gives for the collection.
+pub spec fn Collection.bytes(self) -> [u8] { saved_bytes(@reference, @added(), @given_names()) }
 
+// Whether the members' total length is at most the limit, if there is one.
 pub spec fn Collection.is_within(self, limit: Int?) -> Bool {
   if limit is some(most) { @added().sum(sequence => sequence.size) <= most }
-}
-
-spec fn Collection.contents(self) -> Contents {
-  Contents { reference: @reference, members: @members, names: @names }
 }
 
 // Makes an empty collection, with its own copy of the reference.
@@ -180,7 +175,7 @@ pub fn Collection.drop_index(edit self) {
 // Returns bytes that hold the reference, the members and their names, but no index. They're the
 // same whenever those are, and making them unpacks no member.
 pub fn Collection.save(self) -> List<u8> {
-  claim @saves_as(result)
+  claim result == @bytes()
   claim result.size
     <= @reference.size
       + 64
@@ -197,12 +192,12 @@ pub fn Collection.save(self) -> List<u8> {
 // A few bytes can describe enormous members, so the limit, if any, is on their total length.
 pub fn Collection.load(bytes: [u8], limit: Int? = none) -> Collection fails LoadProblem {
   claim if succeeds {
-    result.saves_as(bytes) and result.is_within(limit) and result.index is none
+    result.bytes() == bytes and result.is_within(limit) and result.index is none
   }
 
   // Whatever was saved loads as the same collection, unless it's over the limit.
   claim every other: Collection {
-    if other.saves_as(bytes) {
+    if bytes == other.bytes() {
       if other.is_within(limit) {
         succeeds
           and result.reference == other.reference
@@ -216,9 +211,7 @@ pub fn Collection.load(bytes: [u8], limit: Int? = none) -> Collection fails Load
 
   // Saved bytes that were cut short, lengthened or changed in one byte are refused for that.
   claim every other: Collection {
-    if layout.is_spoiled(bytes, saved_bytes(other.reference, other.added(), other.given_names())) {
-      fails and not fails :over_limit(_)
-    }
+    if layout.is_spoiled(bytes, other.bytes()) { fails and not fails :over_limit(_) }
   }
 
   claim (fails :not_a_collection) == not layout.mark().is_prefix_of(bytes)
@@ -229,41 +222,18 @@ pub fn Collection.load(bytes: [u8], limit: Int? = none) -> Collection fails Load
   claim never panics except ["deep recursion"]
   claim terminates
 
-  prove every other: Collection {
-    if other.saves_as(bytes) {
-      other.contents().is_whole() and bytes == layout.sealed(other.contents().bytes())
-    }
-  }
-
+  prove every other: Collection { other.bytes() == layout.sealed(other.contents().bytes()) }
   Contents { reference, members, names } = saved.read(bytes)
+
+  // What was read settles how the bytes compare with those of any collection.
+  spec contents = Contents { reference, members, names }
   prove every other: Collection {
-    not layout.is_spoiled(bytes, saved_bytes(other.reference, other.added(), other.given_names()))
+    not layout.is_spoiled(bytes, other.bytes())
+      and if bytes == other.bytes() { other.is_held_in(contents) }
   } by {
-    saved.damage_shows(Contents { reference, members, names }, other.contents())
-  }
-
-  prove every other: Collection {
-    if other.saves_as(bytes) {
-      Contents { reference, members, names }.is_like(other.contents())
-    }
-  }
-
-  prove every other: Collection {
-    if other.saves_as(bytes) { members.map(member => member.sequence()) == other.added() }
-  }
-
-  prove every other: Collection {
-    if other.saves_as(bytes) {
-      every member in members {
-        member.is_against(reference) and member.stored_size() <= member.sequence().size
-      }
-    }
-  }
-
-  prove every other: Collection {
-    if other.saves_as(bytes) {
-      members.sum(member => member.sequence().size) == other.added().sum(sequence => sequence.size)
-    }
+    saved.damage_shows(contents, other.contents())
+    prove if bytes == other.bytes() { contents.is_like(other.contents()) }
+    like_contents_hold(other, contents)
   }
 
   if limit is some(most) and is_over(members, most) { fail :over_limit(most) }
@@ -511,4 +481,26 @@ fn is_over(members: [Member], limit: Int) -> Bool {
   }
 
   left < 0
+}
+
+spec fn Collection.contents(self) -> Contents {
+  Contents { reference: @reference, members: @members, names: @names }
+}
+
+// Whether the contents have this collection's sequences, each stored as the rules say.
+spec fn Collection.is_held_in(self, contents: Contents) -> Bool {
+  members = contents.members
+  members.map(member => member.sequence()) == @added()
+    and members.sum(member => member.sequence().size) == @added().sum(sequence => sequence.size)
+    and every member in members {
+      member.is_against(contents.reference) and member.stored_size() <= member.sequence().size
+    }
+}
+
+proof fn like_contents_hold(collection: Collection, contents: Contents) {
+  claim if contents.is_like(collection.contents()) { collection.is_held_in(contents) }
+
+  if contents.is_like(collection.contents()) {
+    prove contents.members.map(member => member.sequence()) == collection.added()
+  }
 }

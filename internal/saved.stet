@@ -36,10 +36,12 @@ pub LoadProblem is Shown {
 // What well-formed bytes hold. Its members may not be stored as the rules say.
 pub data Contents { reference: Reference, members: List<Member>, names: Names }
 
+// Whether the names, the members and the reference belong together.
 pub spec fn Contents.is_whole(self) -> Bool {
   @names.by_id.size == @members.size and every member in @members { member.refers_to(@reference) }
 }
 
+// The bytes between the version and the checksum.
 pub spec fn Contents.bytes(self) -> [u8] {
   require @is_whole()
 
