@@ -15,6 +15,15 @@ fn main() {
 
   lines.switch_reference("a quick RED fox")
   Console.print(lines.read(id).utf8_lossy())  // the quick RED fox jumps
+
+  lines.add_named("slow", "a slow RED fox")
+  bytes = lines.save()  // Keep these in a file, as with io.save.
+
+  // In a later run. The limit is on the members' total length.
+  loaded = Collection.load(bytes, limit: 1_000_000)
+  if loaded.id_of("slow") is some(slow) {
+    Console.print(loaded.read(slow).utf8_lossy())  // a slow RED fox
+  }
 }
 ```
 
@@ -27,26 +36,54 @@ Ids and positions count from 0, and a range includes its start but not its end. 
 |-|-|
 | `Collection.new(reference)` | Makes an empty collection. |
 | `reference()` | Returns the current reference. |
-| `add(sequence)` | Adds a member, and returns its id. |
+| `add(sequence)` | Adds a member with no name, and returns its id. |
+| `add_named(name, sequence)` | Adds a member under a name, and returns its id. |
+| `name(id)`, `id_of(name)` | Return a member's name, or a name's id, or none if there isn't one. |
+| `save()` | Returns bytes that hold the whole collection, without its index. |
+| `Collection.load(bytes)`, `Collection.load(bytes, limit)` | Return the collection that was saved as those bytes. |
 | `read(id)`, `slice(id, start, end)`, `at(id, position)` | Read a whole member, a range of it, or one byte. |
 | `count()`, `length(id)` | Count the members, or one member's bytes. |
 | `members_copying(start, end)` | Lists the members that copy that whole range of the reference within one stretch. |
 | `members_copying_any_of(start, end)` | Lists the members that copy at least one position of it. |
 | `switch_reference(reference)` | Stores every member again, against another reference. |
 | `pieces(id)`, `is_plain(id)` | Say how a member is stored. A plain member has no pieces. |
-| `stored_size(id)`, `total_size()` | Count the bytes of data that a member or the collection holds. |
+| `stored_size(id)`, `total_size()` | Count the bytes of data that a member or the collection holds, leaving out names. |
 | `drop_index()` | Frees the search index. A later `add` or `switch_reference` builds one again. |
 
 The two `members_copying` calls are about how members are stored, and aren't a search of their contents. A plain member copies nothing, and a stretch that the reference has twice is copied from the earlier place.
 
+A name is any text that isn't empty, and names are compared byte for byte. `add_named` fails with a `NameProblem`, which is `:empty_name` or `:name_in_use(id)`, and then changes nothing.
+
+`load` repairs nothing. It fails with the first `LoadProblem` here that applies:
+
+| Refusal | When |
+|-|-|
+| `:not_a_collection` | The bytes don't begin with the whole mark. |
+| `:unknown_version(version)` | The version isn't 1. |
+| `:damaged` | They don't follow the layout below, the checksum is wrong, a copy isn't all in the reference, or a name is repeated. |
+| `:over_limit(limit)` | The members' total length is more than your limit. |
+| `:damaged` | A member isn't stored as `add` would store it. |
+
+**Give a limit for bytes that someone else made.** Under 3 MB can describe a member of 200 GB. That loaded in 13 s and 22 MB of memory, but reading it whole or switching its reference would unpack it. A limit refused it in 5 ms. The checksum shows accidents, and not who made the bytes.
+
 ## Room and time
-A piece is one copied stretch or one run of literals. It takes two numbers, of 1, 2, 4 or 8 bytes each, whichever holds the member's largest, and each literal takes a byte. A member is stored plainly if its length is less than that total. Either form also has 100 to 150 bytes of bookkeeping, which the sizes leave out.
+A piece is one copied stretch or one run of literals. It takes two numbers, of 1, 2, 4 or 8 bytes each, whichever holds the member's largest, and each literal takes a byte. A member is stored plainly if its length is less than that total. Either form also has 125 to 175 bytes of bookkeeping, which the sizes leave out. They leave out a name too, which is kept twice, so that it can be found.
 
 **Beware of long runs of one byte,** such as a gap of Ns in a genome or an erased block in a dump. A literal is only ever a byte that the reference lacks, so if the reference has that byte only singly, each byte of the run is a piece of its own. With one N in a reference of 100 KB, a member that's the same but for a run of 12,500 Ns is stored plainly, and so copies nothing. The way round is to append a long run of that byte to the reference. With 1,000 Ns there, the same member takes under 200 bytes.
 
-The first `add` builds a search index, in linear time, and so does each `switch_reference`. It's kept until `drop_index`, and is a little over four times the size of a reference of more than 64 KiB, up to 4 GiB. Building it briefly takes 8 to 20 times the size of the reference, and 11 to 15 times for a genome or random bytes. Reading never needs it. A slice takes a binary search of the member's pieces, and asking who copies a range scans all the members' pieces. A collection lives in memory, and isn't saved.
+The first `add` builds a search index, in linear time, and so does each `switch_reference`. It's kept until `drop_index`, and is a little over four times the size of a reference of more than 64 KiB, up to 4 GiB. Building it briefly takes 8 to 20 times the size of the reference, and 11 to 15 times for a genome or random bytes. Reading never needs it. A slice takes a binary search of the member's pieces, and asking who copies a range scans all the members' pieces. Finding a name is one lookup in a hash table. Loading builds an index to check the members, if there are any, and then frees it. It unpacks one piece at a time.
 
 test/full_size.stet stores 2,000 genomes of 1 MB, with 100 changes each. Those 2 GB take 3.4 MB, or 7.7 MB with the index. In a release build on one core, adding them all or switching their reference took about 0.4 s, reading 100 bytes took under 0.1 µs, and asking who copies a range took 0.6 ms.
+
+With their names, those genomes save as 3.5 MB. Saving took 1 ms, and loading took 0.25 s. These times are from bench/load_time.stet, built the same way. The slowest load that we found, of members with a million short pieces from a tiny reference, took 1.5 times as long as making the collection.
+
+| Members | Making afresh | Loading |
+|-|-:|-:|
+| 500 of 1 MB, near the reference | 77 ms | 72 ms |
+| 5 of 50,000 pieces | 115 ms | 103 ms |
+| 200 plain ones of 100 KB | 54 ms | 55 ms |
+| 100 of 1 MB that share no byte with the reference | 35 ms | 44 ms |
+| 200,000 of 50 bytes | 28 ms | 32 ms |
 
 ## The saved bytes
 Every number is unsigned and big-endian. *Sized bytes* are their count, in 8 bytes, and then the bytes themselves.
@@ -74,12 +111,12 @@ A member is:
 | table | Each piece's source. For a copy, that's its start in the reference. For a run of literals, it's the reference's length plus the number of literals in the member's earlier pieces. |
 | sized | All its literals, in order |
 
-A *table* is one byte that gives a width, and then a number of that many bytes for each piece. The width is the least of 1, 2, 4 and 8 that holds all the table's numbers, so it's 1 if there are none. No piece is empty.
+A *table* is one byte that gives a width, and then a number of that many bytes for each piece. The width is the least of 1, 2, 4 and 8 that holds all the table's numbers, so it's 1 if there are none. No piece is empty, and no member is longer than 2^48, the most that a list can hold.
 
 So the bytes are the reference and 32 more, plus each member's stored size, its name, and 17 more if it's plain or 27 if it's divided.
 
 ## What's proved
-These hold for any reference and any members, whatever is added later and however often the reference is switched. The claims are in variants.stet. They use the definitions in internal/rules.stet, which call none of the package's code.
+These hold for any reference and any members, in a new collection or a loaded one, whatever is added later and however often the reference is switched. The claims are in variants.stet. They use the definitions in internal/rules.stet and internal/layout.stet, which call none of the package's code.
 - A whole member, a slice or a position reads back exactly as it was added.
 - Each call is refused exactly when its id, position or range is bad. The `Problem` says which, and gives the bad value, with the true length for a position or a range. If the id is bad too, it names the id.
 - A member's `pieces`, literals included, spell it out.
@@ -87,22 +124,34 @@ These hold for any reference and any members, whatever is added later and howeve
 - A member is stored plainly exactly when it's shorter than its pieces would be, counted as "Room and time" says. Its `stored_size` is the lesser of the two, so it's never more than its length.
 - The two `members_copying` calls list exactly the members whose `pieces` have such a stretch, in order and once each.
 - `total_size` is the reference, plus each member's stored size, plus the index if there is one. The index counts as one number for each position of the reference, and at most a fifteenth more.
-- `add`, `switch_reference` and each call that takes an id or a range finish without a panic.
+- A name leads to the one member that was added under it, and `name` gives it back. `add_named` is refused exactly when the name is empty or in use. It then says which, gives the id that has the name, and changes nothing.
+- `save` returns the bytes that the layout above gives for the reference, the sequences and the names, so nothing else affects them. They're no longer than the reference, plus each member's stored size, its name and 32, plus 64. Saving builds no index.
+- Whatever is saved loads again with the same reference, ids, names and contents, and so the same pieces, and with no index. The one exception is a collection that's over your limit, which is refused as that.
+- Any bytes that load give a collection that's within your limit and saves as those very bytes.
+- Saved bytes that are cut short, have anything appended or have any one byte changed are refused, and never as over the limit.
+- Bytes are `:not_a_collection` exactly when they lack the mark, and `:unknown_version` exactly when they have the mark and another version, which it gives. `:over_limit` gives your limit, and comes before any index is built.
+- `add`, `add_named`, `switch_reference`, `save`, `load`, `id_of` and each call that takes an id or a range finish without a panic.
 
 ## Where the proofs stop
-They assume nothing about this package's own functions.
+They assume nothing about this package's own functions. They rely on the claims of Stet's libraries, such as that changing one byte changes a CRC-32.
 - Any call can run out of memory. A switch holds the new index and one unpacked member as it works, and each member that's unlike the new reference becomes plain. So a switch to an unrelated reference needs room for all the members at full length.
-- The sort that builds the index calls itself, and isn't proved to fit on the stack. Each level has at most half the text of the one above, so there are under 50. A switch builds the index before it changes any member.
+- The sort that builds the index, for an add, a switch or a load, calls itself, and isn't proved to fit on the stack. Each level has at most half the text of the one above, so there are under 50. A switch builds the index before it changes any member.
 - The sizes are counts of the data in the lists, and not measurements of memory. They leave out bookkeeping and spare capacity.
-- `total_size` adds up its parts with a check for overflow at run time. Other checks stay in the built code too, and `stet add` counts them, but the proofs show that they never fail in `add`, `switch_reference` or a call that takes an id or a range.
+- `total_size` adds up its parts with a check for overflow at run time. Other checks stay in the built code too, and `stet add` counts them, but the proofs show that they never fail in the calls that are listed as finishing without a panic.
 
 ## What's only tested
 - A slice or a position is read without unpacking the rest. test/full_size.stet checks that it takes under a tenth of the time that a whole member does, whether that's divided or plain, and under a hundredth for a member of 50,000 pieces.
 - Members really share the reference, and a switch unpacks one at a time. A test adds, switches and reads 50 MB of members under a memory limit of 2 MB.
 - A later `add` uses the index that's there. test/full_size.stet checks that 200 of them take less time than the first.
-- The wording of a `Problem`'s message.
+- Saving and loading unpack no whole member. A test refuses, loads and saves one of 100 MB under a memory limit of 2 MB.
+- A false count reserves no room. A test gives each count in the layout five false values, under a memory limit of 1 MB.
+- Loading takes at most twice as long as making the collection afresh. test/load_time.sh checks that for each row of the table of times.
+- Finding a name doesn't scan the members. test/full_size.stet times it among 100,000.
+- Which refusal is given for bytes that have the right checksum, and break a rule, when there's a limit.
+- The wording of each refusal's message.
+- The exact length of the saved bytes, within the bound above.
 - The index's exact size, within the bounds above.
 
-The tests also compare the package with a slow, obvious model, which shares nothing with the proofs' definitions. They do that on short words, on generated sequences, additions and switches, and on references of up to 70,000 bytes, on both sides of where positions take two bytes and four. test/full_size.stet checks some members' pieces against a 1 MB reference, by searching it directly.
+The tests also compare the package with a slow, obvious model, which shares nothing with the proofs' definitions. They do that on short words, on generated sequences, additions and switches, and on references of up to 70,000 bytes, on both sides of where positions take two bytes and four. The model also writes the saved bytes, from the layout above. test/full_size.stet checks some members' pieces against a 1 MB reference, by searching it directly.
 
 The times in "Room and time" are only measured, and so are the bookkeeping, the linear time to build the index and the memory that building it takes. No test has a reference of over 4 GiB. The wider sort that one would get is proved, and is tested on short texts.
