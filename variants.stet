@@ -499,8 +499,4 @@ spec fn Collection.is_held_in(self, contents: Contents) -> Bool {
 
 proof fn like_contents_hold(collection: Collection, contents: Contents) {
   claim if contents.is_like(collection.contents()) { collection.is_held_in(contents) }
-
-  if contents.is_like(collection.contents()) {
-    prove contents.members.map(member => member.sequence()) == collection.added()
-  }
 }
