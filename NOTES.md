@@ -1,7 +1,8 @@
 # Notes
 
 ## Open questions about the spec
-- **Which refusal do bytes get if they're both damaged and over my limit?** The ticket only says so for bytes that are cut short, lengthened or changed in one byte. We call them damaged if that shows without searching the reference, as a wrong checksum, a false count, a copy from outside the reference or a repeated name does. The limit comes next, since it's there to bound the search. So a collection that's over it, and has a stretch that isn't the best or a member in the wrong form, is refused as over the limit.
+- **What does a merge do if both collections have the same name?** The ticket doesn't say, and by rule 11 a name can't lead to both members. Dropping the name or the member would lose it silently, so we refuse the whole merge and change nothing, even if the two members have the same sequence. The refusal is `add_named`'s, with the id of my member that has the first such name in the other's order.
+- **What does a merge do if the other collection has another reference?** The ticket only says that mine stays. We store each of the other's members again against mine, as adding it would, so that rules 3 and 4 hold. That takes as long as adding them, and leaves me with an index. References are the same if their bytes are.
 
 ## Rules that must always hold
 1. I get back exactly what I added, whether I read a whole member, a slice or one position.
@@ -18,6 +19,10 @@
 12. The same reference, with the same sequences and names in the same order, always saves as the same bytes. They're no longer than the reference, plus each member's stored size, its name's bytes and 32, plus 64.
 13. Saved bytes that are cut short, have anything appended or have one byte changed are refused, and never as over my limit.
 14. Saving changes nothing, unpacks no member and builds no index. Loading holds one unpacked member at most, and none before it has checked my limit. It reserves no room for a false count.
+15. Bytes that are both damaged and over my limit are refused as damaged if that shows without searching the reference, and otherwise as over the limit.
+16. After a merge, each member of the other collection reads back exactly from mine, with its name, at its old id plus the number of members that I had. My reference stays, and each of my own members keeps its id and its name, and reads as before.
+17. A merge leaves the other collection unchanged, and whatever I later do to either doesn't affect the other. A refused merge changes nothing, and nor does merging a collection with no members, whatever its reference.
+18. Merging a collection that has the same reference unpacks no member and builds no index.
 
 ## Other rules
 - An item is a byte.
@@ -26,3 +31,4 @@
 - Adding the same sequence twice makes two members. A member can't be removed, changed or renamed.
 - Every collection is over a negative limit.
 - Bytes that describe a member of more than 2^48 items are damaged, since no such sequence can be added or read.
+- A collection can be merged into itself, as a copy of it could. That doubles its members, or is refused if any has a name.
