@@ -147,6 +147,19 @@ fn Collection.push(edit self, name: Str?, sequence: [u8]) -> Size {
   @members.size - 1
 }
 
+// Adds the other collection's members after these, with their names, and returns the number that
+// there were before. If the two collections share a name, nothing is added.
+pub fn Collection.merge(edit self, other: Collection) -> ignorable Size fails NameProblem {
+  if @names.first_shared(other.names) is some(id) { fail :name_in_use(id) }
+
+  first_id = @count()
+  for id, member in other.members {
+    _ = @push(other.names.by_id[id], member.slice(0, member.length()))
+  }
+
+  first_id
+}
+
 // Stores every member again, as if it had been added against the new reference. Ids and names
 // don't change, and only one member is unpacked at a time.
 pub fn Collection.switch_reference(edit self, reference: [u8]) {

@@ -241,12 +241,13 @@ test "members outlast a switch to an empty reference and back" {
   expect collection.pieces(id) == [copied(0, 43)]
 }
 
-// A step's number seeds the sequence or the reference that it makes from the current reference.
+// A step's number seeds the sequences or the reference that it makes from the current reference.
 type Step =
   | add_near(u8)
   | add_unrelated(u8)
   | switch_near(u8)
   | switch_unrelated(u8)
+  | merge(u8)
   | drop_index
   | reload
 
@@ -262,6 +263,29 @@ fn unrelated(seed: u8) -> List<u8> {
   repetitive(edit rng, rng.below(24), [0, 'a', 'c', 255])
 }
 
+data Batch { collection: Collection, sequences: List<List<u8>> = [], names: List<Text?> = [] }
+
+// Makes up to three members, against this reference, one that's near it or one that's unrelated.
+fn random_batch(seed: u8, reference: [u8]) -> Batch {
+  references = [copy reference, near(seed, reference), unrelated(seed)]
+  var rng = random.new(seed), batch = Batch { collection: Collection.new(references[seed % 3]) }
+  for byte in rng.bytes(rng.below(4)) {
+    sequence = if rng.below(3) == 0 { unrelated(byte) } else { near(byte, reference) }
+    name = odd_names[byte % odd_names.size]
+    if rng.below(3) == 0 or batch.names.has(name) {
+      batch.collection.add(sequence)
+      batch.names.push(none)
+    } else {
+      batch.collection.add_named(name, sequence)
+      batch.names.push(name)
+    }
+
+    batch.sequences.push(sequence)
+  }
+
+  batch
+}
+
 test "after any steps, it's as if each member had been added against the reference" (steps: Steps) {
   var reference = copy "gattacagattacacatgcc".bytes, sequences = List<List<u8>>()
   var collection = Collection.new(reference), names = List<Text?>()
@@ -271,7 +295,7 @@ test "after any steps, it's as if each member had been added against the referen
       :add_unrelated(seed) => sequences.push(unrelated(seed))
       :switch_near(seed) => reference = near(seed, reference)
       :switch_unrelated(seed) => reference = unrelated(seed)
-      :drop_index | :reload => {}
+      :merge(_) | :drop_index | :reload => {}
     }
 
     match step {
@@ -287,6 +311,16 @@ test "after any steps, it's as if each member had been added against the referen
         }
       }
       :switch_near(_) | :switch_unrelated(_) => collection.switch_reference(reference)
+      :merge(seed) => {
+        batch = random_batch(seed, reference)
+        if batch.names.filter_map(name => names.find(try name)).first() is some(holder) {
+          expect collection.merge(batch.collection) fails :name_in_use(holder)
+        } else {
+          expect collection.merge(batch.collection) == sequences.size
+          sequences.extend(batch.sequences)
+          names.extend(batch.names)
+        }
+      }
       :drop_index => collection.drop_index()
       :reload => collection = reloaded(collection)
     }
@@ -442,4 +476,108 @@ test "the saved bytes don't depend on earlier switches and loads" {
 
   loaded.switch_reference(pangram)
   expect loaded.save() == sample().save()
+}
+
+fn loaded_mine() -> Collection {
+  var collection = Collection.new(pangram)
+  collection.add_named("red", "the quick RED fox jumps")
+  collection.add("XYZ")
+  reloaded(collection)
+}
+
+fn add_batch(edit collection: Collection) {
+  collection.add_named("lazy", "the lazy fox")
+  collection.add("XYZ")
+  collection.add_named("blank", "")
+}
+
+fn loaded_batch(reference: Str = pangram) -> Collection {
+  var collection = Collection.new(reference)
+  add_batch(edit collection)
+  reloaded(collection)
+}
+
+test "a merge puts the other's members after mine, with their names, and leaves the other alone" {
+  var mine = loaded_mine()
+  batch = loaded_batch()
+  before = batch.save()
+  expect mine.merge(batch) == 2 and mine.count() == 5
+  expect mine.id_of("red") == 0 and mine.id_of("lazy") == 2 and mine.id_of("blank") == 4
+  expect mine.pieces(2) == [copied(31, 40), copied(16, 19)]
+  for id in [1, 3] {
+    expect mine.read(id) == "XYZ".bytes and mine.is_plain(id) and mine.name(id) is none
+  }
+
+  expect mine.members_copying(16, 19) == [0, 2]
+  expect batch.save() == before and before.size == 162 and batch.id_of("lazy") == 0
+}
+
+test "after a merge, it's as if the members had been added one by one" {
+  var mine = loaded_mine(), added = Collection.new(pangram)
+  batch = loaded_batch()
+  mine.merge(batch)
+  added.add_named("red", "the quick RED fox jumps")
+  added.add("XYZ")
+  add_batch(edit added)
+  expect mine.save().size == 221 and mine.save() == added.save() and reloaded(mine).count() == 5
+
+  expect mine.add_named("lazy", "over the dog") fails :name_in_use(2)
+  expect mine.add_named("dog", "over the dog") == 5 and batch.id_of("dog") is none
+}
+
+test "after a merge, switching either collection leaves the other alone" {
+  var mine = loaded_mine(), batch = loaded_batch()
+  mine.merge(batch)
+  merged = mine.save()
+  batch.switch_reference("a lazy RED fox")
+  expect mine.save() == merged and merged.size == 221
+
+  mine.switch_reference("a lazy RED fox")
+  expect mine.pieces(2) == [:literals(copy "the".bytes), copied(1, 7), copied(11, 14)]
+  expect mine.read(2) == "the lazy fox".bytes
+
+  mine.switch_reference("")
+  expect batch.save() == loaded_batch("a lazy RED fox").save()
+}
+
+test "merging a collection with no members changes nothing, whatever its reference" {
+  var mine = loaded_mine()
+  before = mine.save()
+  expect mine.merge(Collection.new(each(pangram, "a lazy RED fox", ""))) == 2
+  expect mine.total_size() == 55 and mine.save() == before and before.size == 134
+}
+
+test "merging into a collection with no members gives the other's bytes" {
+  var empty = Collection.new(pangram)
+  expect empty.merge(loaded_batch()) == 0
+  expect empty.save() == loaded_batch().save() and empty.save().size == 162
+}
+
+test "members from another reference are stored against mine, however alike the two are" {
+  reference = each("", "XYZ", pangram.replace("fox", "cat"), pangram[..35], pangram + "XYZ")
+  var mine = loaded_mine(), added = loaded_mine()
+  batch = loaded_batch(reference)
+  expect mine.merge(batch) == 2
+  add_batch(edit added)
+  expect mine.save() == added.save() and mine.total_size() == added.total_size()
+  expect_member(mine, 2, pangram, "the lazy fox")
+  expect_member(mine, 3, pangram, "XYZ")
+  expect batch.save() == loaded_batch(reference).save()
+}
+
+test "a merge is refused for the other's first name that's in use, and changes nothing" {
+  var mine = reloaded(sample()), batch = loaded_batch(each(pangram, "a lazy RED fox"))
+  batch.add_named("red", "fox")
+  expect mine.merge(batch) fails :name_in_use(2)  // Both have the empty sequence as "blank".
+  expect mine.save() == sample().save() and mine.total_size() == 55 and mine.id_of("lazy") is none
+}
+
+test "a collection can be merged into itself, unless a member has a name" {
+  var collection = Collection.new(pangram)
+  collection.add("the lazy fox")
+  expect collection.merge(collection) == 1 and collection.count() == 2
+  expect collection.read(1) == "the lazy fox".bytes
+
+  collection.add_named("dog", "over the dog")
+  expect collection.merge(collection) fails :name_in_use(2)
 }

@@ -16,6 +16,15 @@ pub fn Names.id_of(self, name: Str) -> Size? {
   @ids.get(name)
 }
 
+// Finds the first of the other's names that's also here, and returns its id here.
+pub fn Names.first_shared(self, other: Names) -> Size? {
+  for entry in other.by_id {
+    if entry is some(name) and @id_of(name) is some(id) { return id }
+  }
+
+  none
+}
+
 // Gives the next id a name, or none.
 pub fn Names.push(edit self, name: Str?) {
   proved require if name is some(text) { not text.is_empty() and @id_of(text) is none }
