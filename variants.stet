@@ -148,13 +148,21 @@ fn Collection.push(edit self, name: Str?, sequence: [u8]) -> Size {
 }
 
 // Adds the other collection's members after these, with their names, and returns the number that
-// there were before. If the two collections share a name, nothing is added.
+// there were before. If the two collections share a name, nothing is added. Members are copied as
+// they're stored, unless the references differ, when each is unpacked in turn and added.
 pub fn Collection.merge(edit self, other: Collection) -> ignorable Size fails NameProblem {
   if @names.first_shared(other.names) is some(id) { fail :name_in_use(id) }
 
   first_id = @count()
+  has_same_reference = other.reference == @reference
   for id, member in other.members {
-    _ = @push(other.names.by_id[id], member.slice(0, member.length()))
+    name = other.names.by_id[id]
+    if has_same_reference {
+      @members.push(member.copy_sharing(@reference))
+      @names.push(name)
+    } else {
+      _ = @push(name, member.slice(0, member.length()))
+    }
   }
 
   first_id

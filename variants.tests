@@ -501,7 +501,7 @@ test "a merge puts the other's members after mine, with their names, and leaves 
   var mine = loaded_mine()
   batch = loaded_batch()
   before = batch.save()
-  expect mine.merge(batch) == 2 and mine.count() == 5
+  expect mine.merge(batch) == 2 and mine.count() == 5 and mine.total_size() == 62
   expect mine.id_of("red") == 0 and mine.id_of("lazy") == 2 and mine.id_of("blank") == 4
   expect mine.pieces(2) == [copied(31, 40), copied(16, 19)]
   for id in [1, 3] {
@@ -580,4 +580,40 @@ test "a collection can be merged into itself, unless a member has a name" {
 
   collection.add_named("dog", "over the dog")
   expect collection.merge(collection) fails :name_in_use(2)
+}
+
+test "with the same reference, a merge keeps my index, and doesn't take the other's" {
+  var indexed = sample(), unindexed = Collection.new(pangram), batch = Collection.new(pangram)
+  batch.add("the lazy fox")
+  indexed.merge(batch)
+  unindexed.merge(batch)
+  expect indexed.total_size() == sample().total_size() + 4 and unindexed.total_size() == 43 + 4
+}
+
+// No size that's reported would show it if the merged members held on to their old references.
+test "40 batches, each with its own copy of a 50 KB reference, are merged in 2 MB of memory" {
+  var rng = random.new(0)
+  reference = rng.bytes(50_000)
+  tasks.isolated(limits: tasks.Limits { memory: 2_000_000 }, () => {
+    var mine = Collection.new(reference)
+    for seed in 0..40 {
+      var batch = Collection.new(reference)
+      batch.add(near(u8(seed), reference))
+      mine.merge(batch)
+    }
+
+    for id in 0..40 { expect mine.read(id) == near(u8(id), reference) }
+  })
+}
+
+test "50 MB of members from another reference are merged in 2 MB of memory" {
+  var rng = random.new(0)
+  reference = rng.bytes(50_000)
+  var batch = Collection.new(reference + [0])
+  for seed in 0..1000 { batch.add(near(u8(seed % 256), reference)) }
+  tasks.isolated(limits: tasks.Limits { memory: 2_000_000 }, () => {
+    var mine = Collection.new(reference)
+    mine.merge(batch)
+    for id in 0..1000 { expect mine.read(id) == near(u8(id % 256), reference) }
+  })
 }

@@ -186,6 +186,14 @@ pub spec fn Division.has_tables(
     and @literals == literals
 }
 
+// Returns a copy that points to this reference, which has the same bytes as its own. An ordinary
+// copy would read the same, but would keep a second reference in memory.
+pub fn Division.copy_sharing(self, reference: Reference) -> Division {
+  proved require reference == @reference
+
+  Division { ..self, reference }
+}
+
 // Whether these are the pieces that `divide` would make. Which piece comes next depends only on its
 // own bytes and the one after them, so this never unpacks more, however long the sequence is.
 pub fn Division.is_greedy(self, index: Index) -> Bool {

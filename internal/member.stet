@@ -50,6 +50,16 @@ pub fn Member.new(index: Index, sequence: [u8]) -> Member {
   }
 }
 
+// Returns a copy for another collection, whose reference has the same bytes.
+pub fn Member.copy_sharing(self, reference: Reference) -> Member {
+  proved require @refers_to(reference)
+
+  match self {
+    :plain(bytes) => :plain(bytes)
+    :divided(division) => :divided(division.copy_sharing(reference))
+  }
+}
+
 // Whether it's stored just as `Member.new` would store its sequence.
 pub fn Member.keeps_rules(self, index: Index) -> Bool {
   proved require @refers_to(index.reference)
