@@ -3,15 +3,11 @@
 import crc
 import random
 import variants { Collection }
+import /bench/common { changes, check, random_sequence, variant }
 
 const reference_size = 1_000_000
 const member_count = 2000
-const changes = 100
 const slice_size = 100
-
-fn random_sequence(edit rng: random.Rng, size: Size, alphabet: [u8]) -> List<u8> {
-  List.filled_by(size, _ => alphabet[rng.below(alphabet.size)])
-}
 
 // Blocks of data, of zeros and of erased flash, so that long matches tie in many places.
 fn device_dump(edit rng: random.Rng) -> List<u8> {
@@ -29,28 +25,10 @@ fn device_dump(edit rng: random.Rng) -> List<u8> {
   dump
 }
 
-// The same id always gives the same member, so the members needn't be kept to be compared.
-fn variant(original: [u8], id: Int, alphabet: [u8]) -> List<u8> {
-  var rng = random.new(id), out = List<u8>(), at = 0
-  for place in List.filled_by(changes, _ => rng.below(original.size - 2)).sorted() {
-    if place < at { continue }
-    out.extend(original[at..place])
-    out.append(random_sequence(edit rng, rng.below(3), alphabet))
-    at = place + rng.below(3)
-  }
-
-  out.extend(original[at..])
-  out
-}
-
 fn timed<E>(job: Str, work: fn() fails E) fails E {
   start = Clock.monotonic()
   work()
   Console.print("  {job}: {Clock.monotonic() - start}")
-}
-
-fn check(holds: Bool, rule: Str) {
-  if not holds { panic("broken: {rule}") }
 }
 
 // Checks a member's pieces by searching the reference itself, with no index.
