@@ -10,7 +10,7 @@ import ./internal/index { Index, Reference }
 import ./internal/layout { saved_bytes }
 import ./internal/member { Member }
 import ./internal/names { Names }
-import ./internal/rules { greedy_pieces, is_index_size, items_of, size_if_divided }
+import ./internal/rules { greedy_pieces, is_first_shared, is_index_size, items_of, size_if_divided }
 import ./internal/saved { Contents }
 
 // A part of a member: either :copied(stretch), or :literals(bytes) that the reference has nowhere.
@@ -151,11 +151,42 @@ fn Collection.push(edit self, name: Str?, sequence: [u8]) -> Size {
 // there were before. If the two collections share a name, nothing is added. Members are copied as
 // they're stored, unless the references differ, when each is unpacked in turn and added.
 pub fn Collection.merge(edit self, other: Collection) -> ignorable Size fails NameProblem {
+  claim fails
+    == any name in other.given_names() { name is not none and (old self).given_names().has(name) }
+
+  claim if succeeds {
+    @added() == (old self).added() + other.added()
+      and @given_names() == (old self).given_names() + other.given_names()
+      and result == (old self).count()
+  }
+
+  // Nothing that could be read from either collection is lost, or found at the wrong id.
+  claim every id in 0..(old self).count() { @read(id) == (old self).read(id) }
+  claim if succeeds {
+    every id in 0..other.count() { @read(result + id) == other.read(id) }
+  }
+
+  claim if fails problem {
+    problem is :name_in_use(id) and is_first_shared(@given_names(), other.given_names(), id)
+  }
+
+  claim if fails or other.count() == 0 { identical(self, old self) }
+  claim @reference == old @reference
+  claim if other.reference == @reference {
+    identical(@index, old @index) and Index.new never called and Member.slice never called
+  }
+
+  claim never panics except ["deep recursion"]
+  claim terminates
+
   if @names.first_shared(other.names) is some(id) { fail :name_in_use(id) }
 
   first_id = @count()
   has_same_reference = other.reference == @reference
   for id, member in other.members {
+    invariant @added() == (old self).added() + other.added()[..id]
+    invariant @given_names() == (old self).given_names() + other.given_names()[..id]
+
     name = other.names.by_id[id]
     if has_same_reference {
       @members.push(member.copy_sharing(@reference))

@@ -1,5 +1,7 @@
 // The members' names, which can be looked up in both directions.
 
+import ./rules { is_first_shared }
+
 pub type Names { pub readonly by_id: List<Text?> = [], ids: Map<Text, Size> = Map() }
   // The two directions agree, so no two members share a name.
   claim every id, entry in @by_id {
@@ -18,6 +20,11 @@ pub fn Names.id_of(self, name: Str) -> Size? {
 
 // Finds the first of the other's names that's also here, and returns its id here.
 pub fn Names.first_shared(self, other: Names) -> Size? {
+  claim match result {
+    some(id) => is_first_shared(@by_id, other.by_id, id)
+    none => every entry in other.by_id { entry is none or not @by_id.has(entry) }
+  }
+
   for entry in other.by_id {
     if entry is some(name) and @id_of(name) is some(id) { return id }
   }

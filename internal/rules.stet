@@ -153,3 +153,10 @@ pub spec fn size_if_divided(reference: [u8], sequence: [u8]) -> Int {
 
   divided_size(reference, greedy_pieces(reference, sequence))
 }
+
+// Whether this id of ours has the first of their names that we have too.
+pub spec fn is_first_shared(ours: [Text?], theirs: [Text?], id: Int) -> Bool {
+  0 <= id < ours.size
+    and theirs.find_where(name => name is not none and ours.has(name)) is some(first)
+    and ours[id] == theirs[first]
+}
