@@ -184,6 +184,7 @@ pub fn Collection.merge(edit self, other: Collection) -> ignorable Size fails Na
   first_id = @count()
   has_same_reference = other.reference == @reference
   for id, member in other.members {
+    // So far, the other's first members have been added, each with its name.
     invariant @added() == (old self).added() + other.added()[..id]
     invariant @given_names() == (old self).given_names() + other.given_names()[..id]
 
