@@ -38,6 +38,7 @@ Ids and positions count from 0, and a range includes its start but not its end. 
 | `reference()` | Returns the current reference. |
 | `add(sequence)` | Adds a member with no name, and returns its id. |
 | `add_named(name, sequence)` | Adds a member under a name, and returns its id. |
+| `merge(other)` | Adds all of another collection's members after yours, with their names, and returns the number that you had before. |
 | `name(id)`, `id_of(name)` | Return a member's name, or a name's id, or none if there isn't one. |
 | `save()` | Returns bytes that hold the whole collection, without its index. |
 | `Collection.load(bytes)`, `Collection.load(bytes, limit)` | Return the collection that was saved as those bytes. |
@@ -53,6 +54,8 @@ Ids and positions count from 0, and a range includes its start but not its end. 
 The two `members_copying` calls are about how members are stored, and aren't a search of their contents. A plain member copies nothing, and a stretch that the reference has twice is copied from the earlier place.
 
 A name is any text that isn't empty, and names are compared byte for byte. `add_named` fails with a `NameProblem`, which is `:empty_name` or `:name_in_use(id)`, and then changes nothing.
+
+After `first = mine.merge(other)`, the other's member `i` has the id `first + i` in yours. Your reference, ids and names stay, and the two collections remain independent. If both have the same name, `merge` fails with `:name_in_use(id)` and changes nothing. The id is that of your member with the first such name, in the other's order. If the references differ, each of the other's members is read and added in turn, which takes as long as adding does and leaves you with an index.
 
 `load` repairs nothing. It fails with the first `LoadProblem` here that applies:
 
@@ -85,6 +88,14 @@ With their names, those genomes save as 3.5 MB. Saving took 1 ms, and loading to
 | 100 of 1 MB that share no byte with the reference | 35 ms | 44 ms |
 | 200,000 of 50 bytes | 28 ms | 32 ms |
 
+If two collections' references have the same bytes, merging copies the members as they're stored, and builds no index. bench/merge_time.stet folds 2,000 of those genomes into 2,000 others, with both collections just loaded. These are the best of five tries, in a release build.
+
+| How | Time |
+|-|-:|
+| Merging | 0.5 ms |
+| Reading and adding them one by one | 350 ms |
+| Merging, when the batch has another reference | 340 ms |
+
 ## The saved bytes
 Every number is unsigned and big-endian. *Sized bytes* are their count, in 8 bytes, and then the bytes themselves.
 
@@ -116,7 +127,7 @@ A *table* is one byte that gives a width, and then a number of that many bytes f
 So the bytes are the reference and 32 more, plus each member's stored size, its name, and 17 more if it's plain or 27 if it's divided.
 
 ## What's proved
-These hold for any reference and any members, in a new collection or a loaded one, whatever is added later and however often the reference is switched. The claims are in variants.stet. They use the definitions in internal/rules.stet and internal/layout.stet, which call none of the package's code.
+These hold for any reference and any members, in a new collection or a loaded one, whatever is added or merged later and however often the reference is switched. The claims are in variants.stet. They use the definitions in internal/rules.stet and internal/layout.stet, which call none of the package's code.
 - A whole member, a slice or a position reads back exactly as it was added.
 - Each call is refused exactly when its id, position or range is bad. The `Problem` says which, and gives the bad value, with the true length for a position or a range. If the id is bad too, it names the id.
 - A member's `pieces`, literals included, spell it out.
@@ -125,17 +136,20 @@ These hold for any reference and any members, in a new collection or a loaded on
 - The two `members_copying` calls list exactly the members whose `pieces` have such a stretch, in order and once each.
 - `total_size` is the reference, plus each member's stored size, plus the index if there is one. The index counts as one number for each position of the reference, and at most a fifteenth more.
 - A name leads to the one member that was added under it, and `name` gives it back. `add_named` is refused exactly when the name is empty or in use. It then says which, gives the id that has the name, and changes nothing.
+- After a merge, each of the other's members reads back exactly at its new id, and has its name, whatever the other's reference. Your own members read as before and keep their ids and names, and your reference stays. Merging a collection with no members changes nothing.
+- A merge is refused exactly when both collections have the same name. It then gives your id for the first such name, and changes nothing.
+- If the references are the same, a merge builds no index, leaves yours as it was, and unpacks no member.
 - `save` returns the bytes that the layout above gives for the reference, the sequences and the names, so nothing else affects them. They're no longer than the reference, plus each member's stored size, its name and 32, plus 64. Saving builds no index.
 - Whatever is saved loads again with the same reference, ids, names and contents, and so the same pieces, and with no index. The one exception is a collection that's over your limit, which is refused as that.
 - Any bytes that load give a collection that's within your limit and saves as those very bytes.
 - Saved bytes that are cut short, have anything appended or have any one byte changed are refused, and never as over the limit.
 - Bytes are `:not_a_collection` exactly when they lack the mark, and `:unknown_version` exactly when they have the mark and another version, which it gives. `:over_limit` gives your limit, and comes before any index is built.
-- `add`, `add_named`, `switch_reference`, `save`, `load`, `id_of` and each call that takes an id or a range finish without a panic.
+- `add`, `add_named`, `merge`, `switch_reference`, `save`, `load`, `id_of` and each call that takes an id or a range finish without a panic.
 
 ## Where the proofs stop
 They assume nothing about this package's own functions. They rely on the claims of Stet's libraries, such as that changing one byte changes a CRC-32.
-- Any call can run out of memory. A switch holds the new index and one unpacked member as it works, and each member that's unlike the new reference becomes plain. So a switch to an unrelated reference needs room for all the members at full length.
-- The sort that builds the index, for an add, a switch or a load, calls itself, and isn't proved to fit on the stack. Each level has at most half the text of the one above, so there are under 50. A switch builds the index before it changes any member.
+- Any call can run out of memory. A switch holds the new index and one unpacked member as it works, and each member that's unlike the new reference becomes plain. So a switch to an unrelated reference needs room for all the members at full length. The same goes for the members that are merged from another reference.
+- The sort that builds the index, for an add, a merge, a switch or a load, calls itself, and isn't proved to fit on the stack. Each level has at most half the text of the one above, so there are under 50. A switch or a merge builds the index before it changes or adds any member.
 - The sizes are counts of the data in the lists, and not measurements of memory. They leave out bookkeeping and spare capacity.
 - `total_size` adds up its parts with a check for overflow at run time. Other checks stay in the built code too, and `stet add` counts them, but the proofs show that they never fail in the calls that are listed as finishing without a panic.
 
@@ -146,12 +160,15 @@ They assume nothing about this package's own functions. They rely on the claims 
 - Saving and loading unpack no whole member. A test refuses, loads and saves one of 100 MB under a memory limit of 2 MB.
 - A false count reserves no room. A test gives each count in the layout five false values, under a memory limit of 1 MB.
 - Loading takes at most twice as long as making the collection afresh. test/load_time.sh checks that for each row of the table of times.
+- Merging 2,000 genomes with the same reference takes under a tenth of the time of reading and adding them. test/merge_time.sh checks that.
+- Merged members don't keep the other's reference in memory, and a merge from another reference unpacks one member at a time. Each has a test under a memory limit of 2 MB.
+- A merge leaves the other collection unchanged, and later changes to one don't reach the other. Stet's ownership rules ensure that, so it has tests and no claim.
 - Finding a name doesn't scan the members. test/full_size.stet times it among 100,000.
 - Which refusal is given for bytes that have the right checksum, and break a rule, when there's a limit.
 - The wording of each refusal's message.
 - The exact length of the saved bytes, within the bound above.
 - The index's exact size, within the bounds above.
 
-The tests also compare the package with a slow, obvious model, which shares nothing with the proofs' definitions. They do that on short words, on generated sequences, additions and switches, and on references of up to 70,000 bytes, on both sides of where positions take two bytes and four. The model also writes the saved bytes, from the layout above. test/full_size.stet checks some members' pieces against a 1 MB reference, by searching it directly.
+The tests also compare the package with a slow, obvious model, which shares nothing with the proofs' definitions. They do that on short words, on generated sequences, additions, merges and switches, and on references of up to 70,000 bytes, on both sides of where positions take two bytes and four. The model also writes the saved bytes, from the layout above. test/full_size.stet checks some members' pieces against a 1 MB reference, by searching it directly.
 
 The times in "Room and time" are only measured, and so are the bookkeeping, the linear time to build the index and the memory that building it takes. No test has a reference of over 4 GiB. The wider sort that one would get is proved, and is tested on short texts.
