@@ -138,7 +138,7 @@ These hold for any reference and any members, in a new collection or a loaded on
 - A name leads to the one member that was added under it, and `name` gives it back. `add_named` is refused exactly when the name is empty or in use. It then says which, gives the id that has the name, and changes nothing.
 - After a merge, each of the other's members reads back exactly at its new id, and has its name, whatever the other's reference. Your own members read as before and keep their ids and names, and your reference stays. Merging a collection with no members changes nothing.
 - A merge is refused exactly when both collections have the same name. It then gives your id for the first such name, and changes nothing.
-- If the references are the same, a merge builds no index, leaves yours as it was, and unpacks no member.
+- If the references are the same, a merge builds no index, and leaves yours as it was. Its speed is only tested.
 - `save` returns the bytes that the layout above gives for the reference, the sequences and the names, so nothing else affects them. They're no longer than the reference, plus each member's stored size, its name and 32, plus 64. Saving builds no index.
 - Whatever is saved loads again with the same reference, ids, names and contents, and so the same pieces, and with no index. The one exception is a collection that's over your limit, which is refused as that.
 - Any bytes that load give a collection that's within your limit and saves as those very bytes.
