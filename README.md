@@ -129,26 +129,28 @@ So the bytes are the reference and 32 more, plus each member's stored size, its 
 ## What's proved
 These hold for any reference and any members, in a new collection or a loaded one, whatever is added or merged later and however often the reference is switched. The claims are in variants.stet. They use the definitions in internal/rules.stet and internal/layout.stet, which call none of the package's code.
 - A whole member, a slice or a position reads back exactly as it was added.
-- Each call is refused exactly when its id, position or range is bad. The `Problem` says which, and gives the bad value, with the true length for a position or a range. If the id is bad too, it names the id.
-- A member's `pieces`, literals included, spell it out.
+- A call that takes an id, a position or a range is refused exactly when one of them is bad. The `Problem` says which, and gives the bad value, with the true length for a position or a range. If the id is bad too, it names the id.
+- Unless a member is plain, its `pieces` spell it out, literals included.
 - Each copied stretch is the longest match at that point, and the earliest on a tie. A literal is a byte that the reference has nowhere, and literals in a row make one piece. The suffix sort and the search are proved too, for references of any size.
 - A member is stored plainly exactly when it's shorter than its pieces would be, counted as "Room and time" says. Its `stored_size` is the lesser of the two, so it's never more than its length.
-- The two `members_copying` calls list exactly the members whose `pieces` have such a stretch, in order and once each.
+- The two `members_copying` calls list exactly the members with a copied stretch that covers the range, or for `members_copying_any_of`, overlaps it. They come in order and once each. A plain member is never listed, whatever it holds, and nobody is listed for an empty range.
 - `total_size` is the reference, plus each member's stored size, plus the index if there is one. The index counts as one number for each position of the reference, and at most a fifteenth more.
 - A name leads to the one member that was added under it, and `name` gives it back. `add_named` is refused exactly when the name is empty or in use. It then says which, gives the id that has the name, and changes nothing.
 - After a merge, each of the other's members reads back exactly at its new id, and has its name, whatever the other's reference. Your own members read as before and keep their ids and names, and your reference stays. Merging a collection with no members changes nothing.
-- A merge is refused exactly when both collections have the same name. It then gives your id for the first such name, and changes nothing.
-- If the references are the same, a merge builds no index, and leaves yours as it was. Its speed is only tested.
-- `save` returns the bytes that the layout above gives for the reference, the sequences and the names, so nothing else affects them. They're no longer than the reference, plus each member's stored size, its name and 32, plus 64. Saving builds no index.
+- A merge is refused exactly when a member of yours and one of the other's have the same name. It then changes nothing, and gives your member's id for the first such name in the other's order.
+- If the references are the same, a merge builds no index, and leaves your index as it was. Its speed is only tested.
+- `save` returns the bytes that the layout above gives for the reference, the sequences and the names, so nothing else affects them. They're no longer than the reference, the members' stored sizes and their names, plus 32 bytes for each member and 64 for the whole. Saving builds no index.
 - Whatever is saved loads again with the same reference, ids, names and contents, and so the same pieces, and with no index. The one exception is a collection that's over your limit, which is refused as that.
 - Any bytes that load give a collection that's within your limit and saves as those very bytes.
 - Saved bytes that are cut short, have anything appended or have any one byte changed are refused, and never as over the limit.
-- Bytes are `:not_a_collection` exactly when they lack the mark, and `:unknown_version` exactly when they have the mark and another version, which it gives. `:over_limit` gives your limit, and comes before any index is built.
-- `add`, `add_named`, `merge`, `switch_reference`, `save`, `load`, `id_of` and each call that takes an id or a range finish without a panic.
+- `load` refuses bytes as `:not_a_collection` exactly when they lack the mark, and as `:unknown_version` exactly when they have the mark and another version, which it gives. `:over_limit` gives your limit, and comes before any index is built.
+- `add`, `add_named`, `merge`, `switch_reference`, `save`, `load`, `id_of` and each call that takes an id or a range finish without a panic, unless memory or the stack runs out, as the next section says.
 
 ## Where the proofs stop
 They assume nothing about this package's own functions. They rely on the claims of Stet's libraries, such as that changing one byte changes a CRC-32.
 - Any call can run out of memory. A switch holds the new index and one unpacked member as it works, and each member that's unlike the new reference becomes plain. So a switch to an unrelated reference needs room for all the members at full length. The same goes for the members that are merged from another reference.
+- `load`'s limit is only on the members' total length. It doesn't bound the reference, the index that's built from it, the names or the number of empty members. Those grow with the length of the bytes, so cap that too if someone else made them.
+- A change to several bytes isn't proved to be refused. If the checksum still fits and the rules are kept, the bytes load as a different collection.
 - The sort that builds the index, for an add, a merge, a switch or a load, calls itself, and isn't proved to fit on the stack. Each level has at most half the text of the one above, so there are under 50. A switch or a merge builds the index before it changes or adds any member.
 - The sizes are counts of the data in the lists, and not measurements of memory. They leave out bookkeeping and spare capacity.
 - `total_size` adds up its parts with a check for overflow at run time. Other checks stay in the built code too, and `stet add` counts them, but the proofs show that they never fail in the calls that are listed as finishing without a panic.
