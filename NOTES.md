@@ -1,8 +1,7 @@
 # Notes
 
 ## Open questions about the spec
-- **What does a merge do if both collections have the same name?** The ticket doesn't say, and by rule 11 a name can't lead to both members. Dropping the name or the member would lose it silently, so we refuse the whole merge and change nothing, even if the two members have the same sequence. The refusal is `add_named`'s, with the id of my member that has the first such name in the other's order.
-- **What does a merge do if the other collection has another reference?** The ticket only says that mine stays. We store each of the other's members again against mine, as adding it would, so that rules 3 and 4 hold. That takes as long as adding them, and leaves me with an index. References are the same if their bytes are.
+None.
 
 ## Rules that must always hold
 1. I get back exactly what I added, whether I read a whole member, a slice or one position.
@@ -23,6 +22,8 @@
 16. After a merge, each member of the other collection reads back exactly from mine, with its name, at its old id plus the number of members that I had. My reference stays, and each of my own members keeps its id and its name, and reads as before.
 17. A merge leaves the other collection unchanged, and whatever I later do to either doesn't affect the other. A refused merge changes nothing, and nor does merging a collection with no members, whatever its reference.
 18. Merging a collection that has the same reference unpacks no member and builds no index.
+19. A name that's in both collections refuses the whole merge, even if the two members have the same sequence. The refusal gives my id for the first such name in the other's order.
+20. Members that are merged from another reference are stored again against mine, as adding them would store them. References are the same if their bytes are.
 
 ## Other rules
 - An item is a byte.
