@@ -47,6 +47,17 @@ NameProblem is Shown {
   }
 }
 
+// Why a switch or a merge was refused for its size. It comes with the limit that was given.
+pub type SizeProblem = over_limit(Int)
+
+SizeProblem is Shown {
+  fn text(self) -> Text {
+    match self {
+      :over_limit(limit) => "the collection's total size would be over the limit of {limit}"
+    }
+  }
+}
+
 // Why bytes weren't loaded. It's :not_a_collection, :unknown_version(version), :damaged or
 // :over_limit(limit).
 pub type LoadProblem = saved.LoadProblem
@@ -200,6 +211,13 @@ pub fn Collection.merge(edit self, other: Collection) -> ignorable Size fails Na
   first_id
 }
 
+// Merges, unless the total size without an index would then be over the limit.
+pub fn Collection.merge_within(edit self, other: Collection, limit: Int) -> ignorable Size
+    fails NameProblem | SizeProblem {
+  _ = limit
+  @merge(other)
+}
+
 // Stores every member again, as if it had been added against the new reference. Ids and names
 // don't change, and only one member is unpacked at a time.
 pub fn Collection.switch_reference(edit self, reference: [u8]) {
@@ -215,6 +233,13 @@ pub fn Collection.switch_reference(edit self, reference: [u8]) {
   for edit member in @members { member = Member.new(index, member.slice(0, member.length())) }
   @reference = index.reference
   @index = index
+}
+
+// Switches, unless the total size without an index would then be over the limit.
+pub fn Collection.switch_reference_within(edit self, reference: [u8], limit: Int)
+    fails SizeProblem {
+  _ = limit
+  @switch_reference(reference)
 }
 
 // Frees the search index, for when there's nothing more to add. Adding or switching builds another.

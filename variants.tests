@@ -617,3 +617,119 @@ test "50 MB of members from another reference are merged in 2 MB of memory" {
     for id in 0..1000 { expect mine.read(id) == near(u8(id % 256), reference) }
   })
 }
+
+fn expect_as_loaded(mine: Collection) {
+  expect mine.total_size() == 55 and mine.save() == loaded_mine().save()
+  expect mine.id_of("red") == 0 and mine.id_of("lazy") is none and mine.id_of("loud") is none
+}
+
+test "a switch that would make the members plain is refused if that's over the limit" {
+  var mine = loaded_mine()
+  expect mine.switch_reference_within(pangram.upper_ascii(), limit: 68) fails :over_limit(68)
+  expect_as_loaded(mine)
+
+  mine.switch_reference_within(pangram.upper_ascii(), limit: 69)
+  expect mine.is_plain(0) and mine.is_plain(1) and mine.id_of("red") == 0
+  mine.drop_index()
+  expect mine.total_size() == 69
+}
+
+test "a switch is refused over the limit even if it would shrink the collection" {
+  var mine = loaded_mine(), unlimited = loaded_mine()
+  for limit in [36, 0, -1, Int.min_value()] {
+    expect mine.switch_reference_within("a quick RED fox", limit) fails :over_limit(limit)
+    expect_as_loaded(mine)
+  }
+
+  mine.switch_reference_within("a quick RED fox", limit: each(37, Int.max_value()))
+  unlimited.switch_reference("a quick RED fox")
+  expect mine.save() == unlimited.save() and mine.save().size == 116
+}
+
+test "a refused switch keeps my index" {
+  var mine = Collection.new(pangram)
+  mine.add_named("red", "the quick RED fox jumps")
+  mine.add("XYZ")
+  expect mine.total_size() == 100
+  expect mine.switch_reference_within("a quick RED fox", limit: 36) fails :over_limit(36)
+  expect mine.total_size() == 100
+}
+
+test "a merge is refused over the limit, whatever the other's reference" {
+  var mine = loaded_mine()
+  batch = loaded_batch(each(pangram, "a lazy RED fox"))
+  for limit in [61, -1, Int.min_value()] {
+    expect mine.merge_within(batch, limit) fails :over_limit(limit)
+    expect_as_loaded(mine)
+  }
+
+  expect mine.merge_within(batch, limit: each(62, Int.max_value())) == 2
+  expect mine.save().size == 221
+}
+
+test "merging a collection with no members is refused if mine is already over the limit" {
+  var mine = loaded_mine()
+  empty = Collection.new(each(pangram, "a lazy RED fox"))
+  expect mine.merge_within(empty, limit: 54) fails :over_limit(54)
+  expect mine.merge_within(empty, limit: 55) == 2
+  expect_as_loaded(mine)
+}
+
+fn loud_batch(name: Str) -> Collection {
+  var batch = Collection.new("THE LAZY FOX")
+  batch.add_named(name, "THE LAZY FOX")
+  batch
+}
+
+test "a merged member counts for the room that it would take in mine" {
+  var mine = loaded_mine()
+  batch = loud_batch("loud")
+  expect batch.stored_size(0) == 2
+  expect mine.merge_within(batch, limit: 66) fails :over_limit(66)
+  expect_as_loaded(mine)
+  expect mine.merge_within(batch, limit: 67) == 2 and mine.stored_size(2) == 12
+}
+
+test "a merge that's over the limit and has a name in use is refused for the name" {
+  var mine = loaded_mine()
+  expect mine.merge_within(loud_batch("red"), limit: 0) fails :name_in_use(0)
+  expect_as_loaded(mine)
+}
+
+test "a refusal for size says so, and gives the limit" {
+  var mine = loaded_mine(), messages = List<Text>()
+  mine.switch_reference_within("", limit: 25) catch e { messages.push("{e}") }
+  _ = mine.merge_within(loaded_batch(), limit: 61) catch e { messages.push("{e}") }
+  expect messages == [
+    "the collection's total size would be over the limit of 25",
+    "the collection's total size would be over the limit of 61",
+  ]
+}
+
+// Callers that list their failures would stop compiling if either call could fail in a new way.
+fn switch_and_merge(edit mine: Collection, other: Collection) -> Size fails NameProblem {
+  mine.switch_reference(other.reference())
+  mine.merge(other)
+}
+
+test "without a limit, a switch or a merge can't be refused for its size" {
+  var mine = loaded_mine()
+  expect switch_and_merge(edit mine, loud_batch("loud")) == 2
+}
+
+test "a switch or a merge that would take 50 MB is refused in 2 MB of memory" {
+  var rng = random.new(0)
+  genome = List.filled_by(50_000, _ => "ACGT".bytes[rng.below(4)])
+  var genomes = Collection.new(genome)
+  for seed in 0..1000 { genomes.add(near(u8(seed % 256), genome)) }
+  is_switch = each(true, false)
+  tasks.isolated(limits: tasks.Limits { memory: 2_000_000 }, () => {
+    if is_switch {
+      var mine = copy genomes
+      expect mine.switch_reference_within(genome.lower_ascii(), 500_000) fails :over_limit(500_000)
+    } else {
+      var mine = Collection.new("")
+      expect mine.merge_within(genomes, 500_000) fails :over_limit(500_000)
+    }
+  })
+}
