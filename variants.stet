@@ -10,7 +10,9 @@ import ./internal/index { Index, Reference }
 import ./internal/layout { saved_bytes }
 import ./internal/member { Member }
 import ./internal/names { Names }
-import ./internal/rules { greedy_pieces, is_first_shared, is_index_size, items_of, size_if_divided }
+import ./internal/rules {
+  greedy_pieces, is_first_shared, is_index_size, items_of, size_if_divided, total_if_stored,
+}
 import ./internal/saved { Contents }
 
 // A part of a member: either :copied(stretch), or :literals(bytes) that the reference has nowhere.
@@ -88,6 +90,11 @@ pub spec fn Collection.bytes(self) -> [u8] { saved_bytes(@reference, @added(), @
 // Whether the members' total length is at most the limit, if there is one.
 pub spec fn Collection.is_within(self, limit: Int?) -> Bool {
   if limit is some(most) { @added().sum(sequence => sequence.size) <= most }
+}
+
+// The bytes of data that the reference and the members hold.
+pub spec fn Collection.size_without_index(self) -> Int {
+  @reference.size + @members.sum(member => member.stored_size())
 }
 
 // Makes an empty collection, with its own copy of the reference.
@@ -214,7 +221,38 @@ pub fn Collection.merge(edit self, other: Collection) -> ignorable Size fails Na
 // Merges, unless the total size without an index would then be over the limit.
 pub fn Collection.merge_within(edit self, other: Collection, limit: Int) -> ignorable Size
     fails NameProblem | SizeProblem {
-  _ = limit
+  spec shares_name = any name in other.given_names() {
+    name is not none and (old self).given_names().has(name)
+  }
+
+  claim fails
+    == (shares_name or total_if_stored(old @reference, (old self).added() + other.added()) > limit)
+  claim if fails problem {
+    match problem {
+      NameProblem(found) =>
+        found is :name_in_use(id) and is_first_shared(@given_names(), other.given_names(), id)
+      SizeProblem(found) => found == :over_limit(limit) and not shares_name
+    }
+  }
+
+  claim if succeeds {
+    @added() == (old self).added() + other.added()
+      and @given_names() == (old self).given_names() + other.given_names()
+      and result == (old self).count()
+  }
+
+  // I'm never left over my limit, or with part of a merge.
+  claim if succeeds { @size_without_index() <= limit }
+  claim if fails or other.count() == 0 { identical(self, old self) }
+
+  claim @reference == old @reference
+  claim if other.reference == @reference {
+    identical(@index, old @index) and Index.new never called and Member.slice never called
+  }
+
+  claim never panics except ["deep recursion"]
+  claim terminates
+
   @merge(other)
 }
 
@@ -238,7 +276,18 @@ pub fn Collection.switch_reference(edit self, reference: [u8]) {
 // Switches, unless the total size without an index would then be over the limit.
 pub fn Collection.switch_reference_within(edit self, reference: [u8], limit: Int)
     fails SizeProblem {
-  _ = limit
+  claim fails == (total_if_stored(reference, (old self).added()) > limit)
+  claim if fails problem { problem == :over_limit(limit) }
+  claim if succeeds { @reference == reference }
+  claim @added() == (old self).added() and @given_names() == (old self).given_names()
+
+  // I'm never left over my limit, or with part of a switch.
+  claim if succeeds { @size_without_index() <= limit }
+  claim if fails { identical(self, old self) }
+
+  claim never panics except ["deep recursion"]
+  claim terminates
+
   @switch_reference(reference)
 }
 
@@ -330,11 +379,11 @@ pub fn Collection.load(bytes: [u8], limit: Int? = none) -> Collection fails Load
 // The bytes of data that the collection holds: the reference, the members and the index, if any.
 // Names aren't counted.
 pub fn Collection.total_size(self) -> Int {
-  spec without_index = @reference.size + @members.sum(member => member.stored_size())
+  claim @size_without_index() == total_if_stored(@reference, @added())
   claim if @index is none {
-    result == without_index
+    result == @size_without_index()
   } else {
-    is_index_size(@reference, result - without_index)
+    is_index_size(@reference, result - @size_without_index())
   }
 
   @reference.size + @members.sum(member => member.stored_size()) + (@index?.stored_size() else 0)

@@ -733,3 +733,59 @@ test "a switch or a merge that would take 50 MB is refused in 2 MB of memory" {
     }
   })
 }
+
+// The total size shows whether there's an index, and the saved bytes show all the rest.
+fn expect_same(collection: Collection, other: Collection) {
+  expect collection.save() == other.save() and collection.total_size() == other.total_size()
+}
+
+test "any switch is refused just under the model's total, and is the usual one at it" (
+  seeds: (u8, u8),
+  has_index: Bool,
+) {
+  var mine = random_batch(seeds.0, "gattacagattacacatgcc")
+  if not has_index { mine.collection.drop_index() }
+  reference = random_batch(seeds.1, mine.collection.reference()).collection.reference()
+  total = model.total_size(reference, mine.sequences)
+
+  var limited = copy mine.collection
+  expect limited.switch_reference_within(reference, total - 1) fails :over_limit(total - 1)
+  expect_same(limited, mine.collection)
+
+  limited.switch_reference_within(reference, total)
+  mine.collection.switch_reference(reference)
+  expect_same(limited, mine.collection)
+}
+
+test "any merge is refused just under the model's total, and is the usual one at it" (
+  seeds: (u8, u8),
+  has_index: Bool,
+) {
+  var mine = random_batch(seeds.0, "gattacagattacacatgcc")
+  if not has_index { mine.collection.drop_index() }
+  batch = random_batch(seeds.1, mine.collection.reference())
+  total = model.total_size(mine.collection.reference(), mine.sequences + batch.sequences)
+
+  var limited = copy mine.collection
+  if batch.names.filter_map(name => mine.names.find(try name)).first() is some(holder) {
+    for limit in [total - 1, total] {
+      expect limited.merge_within(batch.collection, limit) fails :name_in_use(holder)
+    }
+  } else {
+    expect limited.merge_within(batch.collection, total - 1) fails :over_limit(total - 1)
+    expect_same(limited, mine.collection)
+    expect limited.merge_within(batch.collection, total) == mine.collection.merge(batch.collection)
+  }
+
+  expect_same(limited, mine.collection)
+}
+
+// These members' bookkeeping is 3 MB, so setting them aside until the total is known wouldn't do.
+test "a merge of 20,000 tiny members that's one byte over the limit is refused in 1 MB of memory" {
+  var batch = Collection.new(each(pangram, "a lazy RED fox"))
+  for _ in 0..20_000 { batch.add("fox") }
+  tasks.isolated(limits: tasks.Limits { memory: 1_000_000 }, () => {
+    var mine = Collection.new(pangram)
+    expect mine.merge_within(batch, limit: 40_042) fails :over_limit(40_042)
+  })
+}

@@ -51,6 +51,13 @@ pub fn divided_size(reference: [u8], pieces: [Piece]) -> Int {
   pieces.size * (width(length) + width(largest_source)) + literal_count
 }
 
+// A collection's total size, with its index freed.
+pub fn total_size(reference: [u8], sequences: [List<u8>]) -> Int {
+  reference.size + sequences.sum(
+    sequence => min(sequence.size, divided_size(reference, greedy_pieces(reference, sequence)))
+  )
+}
+
 // The stretches that a member copies, which are none if it's smaller when stored plainly.
 pub fn stored_stretches(reference: [u8], sequence: [u8]) -> List<Stretch> {
   pieces = greedy_pieces(reference, sequence)

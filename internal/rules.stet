@@ -154,6 +154,20 @@ pub spec fn size_if_divided(reference: [u8], sequence: [u8]) -> Int {
   divided_size(reference, greedy_pieces(reference, sequence))
 }
 
+// The bytes that a sequence takes as a member, in whichever form is smaller.
+pub spec fn size_if_stored(reference: [u8], sequence: [u8]) -> Int {
+  require fits(reference) and fits(sequence)
+
+  min(sequence.size, size_if_divided(reference, sequence))
+}
+
+// The total size, with no index, of a collection that has this reference and these members.
+pub spec fn total_if_stored(reference: [u8], sequences: [[u8]]) -> Int {
+  require fits(reference) and every sequence in sequences { fits(sequence) }
+
+  reference.size + sequences.sum(sequence => size_if_stored(reference, sequence))
+}
+
 // Whether this id of ours has the first of their names that we have too.
 pub spec fn is_first_shared(ours: [Text?], theirs: [Text?], id: Int) -> Bool {
   0 <= id < ours.size
