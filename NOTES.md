@@ -24,6 +24,9 @@ None.
 18. Merging a collection that has the same reference unpacks no member and builds no index.
 19. A name that's in both collections refuses the whole merge, even if the two members have the same sequence. The refusal gives my id for the first such name in the other's order.
 20. Members that are merged from another reference are stored again against mine, as adding them would store them. References are the same if their bytes are.
+21. A switch or a merge with a limit never leaves me over it, and is refused for it only if I would have been. The limit is on my total size afterwards with the index freed, even if that's no more than it was. At or under it, the call does just what it does without one.
+22. A refused switch or merge changes nothing, not even whether I have an index.
+23. That refusal comes before the room is taken. Beyond what the collections already hold, the call needs memory only for about the limit, building one index and working on one member.
 
 ## Other rules
 - An item is a byte.

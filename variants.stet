@@ -11,7 +11,8 @@ import ./internal/layout { saved_bytes }
 import ./internal/member { Member }
 import ./internal/names { Names }
 import ./internal/rules {
-  greedy_pieces, is_first_shared, is_index_size, items_of, size_if_divided, total_if_stored,
+  fits, greedy_pieces, is_first_shared, is_index_size, items_of, size_if_divided, size_if_stored,
+  total_if_stored,
 }
 import ./internal/saved { Contents }
 
@@ -265,15 +266,11 @@ pub fn Collection.switch_reference(edit self, reference: [u8]) {
   claim terminates
 
   @drop_index()  // Otherwise there would be two at once.
-  index = Index.new(Frozen.of(copy reference))
-
-  // This can't panic, even for want of stack, so it doesn't leave only some members switched.
-  for edit member in @members { member = Member.new(index, member.slice(0, member.length())) }
-  @reference = index.reference
-  @index = index
+  @switch_to(Index.new(Frozen.of(copy reference)))
 }
 
-// Switches, unless the total size without an index would then be over the limit.
+// Switches, unless the total size without an index would then be over the limit. The members are
+// all measured before any is changed, so this takes about twice as long as a switch with no limit.
 pub fn Collection.switch_reference_within(edit self, reference: [u8], limit: Int)
     fails SizeProblem {
   claim fails == (total_if_stored(reference, (old self).added()) > limit)
@@ -288,7 +285,19 @@ pub fn Collection.switch_reference_within(edit self, reference: [u8], limit: Int
   claim never panics except ["deep recursion"]
   claim terminates
 
-  @switch_reference(reference)
+  if limit < reference.size { fail :over_limit(limit) }
+
+  // Any index that's here stays until the switch is sure, since a refusal has to leave it.
+  index = Index.new(Frozen.of(copy reference))
+  if not would_fit(@members, index, room: limit - reference.size) { fail :over_limit(limit) }
+  @switch_to(index)
+}
+
+// This can't panic, even for want of stack, so it doesn't leave only some members switched.
+fn Collection.switch_to(edit self, take index: Index) {
+  for edit member in @members { member = Member.new(index, member.slice(0, member.length())) }
+  @reference = index.reference
+  @index = index
 }
 
 // Frees the search index, for when there's nothing more to add. Adding or switching builds another.
@@ -379,9 +388,8 @@ pub fn Collection.load(bytes: [u8], limit: Int? = none) -> Collection fails Load
 // The bytes of data that the collection holds: the reference, the members and the index, if any.
 // Names aren't counted.
 pub fn Collection.total_size(self) -> Int {
-  claim @size_without_index() == total_if_stored(@reference, @added())
   claim if @index is none {
-    result == @size_without_index()
+    result == @size_without_index() and result == total_if_stored(@reference, @added())
   } else {
     is_index_size(@reference, result - @size_without_index())
   }
@@ -608,6 +616,23 @@ fn is_over(members: [Member], limit: Int) -> Bool {
   }
 
   left < 0
+}
+
+// Whether the members would fit in this room if they were stored against the index's reference.
+// It keeps none of them, since their bookkeeping alone could take many times the room.
+fn would_fit(members: [Member], index: Index, room: Int) -> Bool {
+  proved require every member in members { fits(member.sequence()) }
+  claim result
+    == (members.sum(member => size_if_stored(index.reference, member.sequence())) <= room)
+
+  var left = room
+  for member in members {
+    size = member.size_against(index)
+    if left < size { return false }
+    left -= size
+  }
+
+  left >= 0
 }
 
 spec fn Collection.contents(self) -> Contents {

@@ -2,7 +2,7 @@
 
 import ./division { Division, Piece, divide }
 import ./index { Index, Reference }
-import ./rules { fits, greedy_pieces, size_if_divided }
+import ./rules { fits, greedy_pieces, size_if_divided, size_if_stored }
 
 pub type Member = plain(List<u8>) | divided(Division)
 
@@ -84,6 +84,16 @@ pub fn Member.stored_size(self) -> Int {
     :plain(bytes) => bytes.size
     :divided(division) => division.stored_size()
   }
+}
+
+// The bytes that it would take if it were stored against the index's reference. This unpacks it.
+pub fn Member.size_against(self, index: Index) -> Int {
+  proved require fits(@sequence())
+  claim result == size_if_stored(index.reference, @sequence())
+  claim never panics
+
+  sequence = @slice(0, @length())
+  divide(index, sequence, budget: sequence.size)?.stored_size() else sequence.size
 }
 
 pub fn Member.at(self, position: Size) -> u8 {
