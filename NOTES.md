@@ -21,8 +21,8 @@ None.
 15. Bytes that are both damaged and over my limit are refused as damaged if that shows without searching the reference, and otherwise as over the limit.
 16. After a merge, each member of the other collection reads back exactly from mine, with its name, at its old id plus the number of members that I had. My reference stays, and each of my own members keeps its id and its name, and reads as before.
 17. A merge leaves the other collection unchanged, and whatever I later do to either doesn't affect the other. A refused merge changes nothing, and nor does merging a collection with no members, whatever its reference.
-18. Merging a collection that has the same reference unpacks no member and builds no index.
-19. A name that's in both collections refuses the whole merge, even if the two members have the same sequence. The refusal gives my id for the first such name in the other's order.
+18. Merging a collection that has the same reference unpacks no member and builds no index, with a limit or without.
+19. A name that's in both collections refuses the whole merge, even if the two members have the same sequence. The refusal gives my id for the first such name in the other's order, and comes before any refusal for size.
 20. Members that are merged from another reference are stored again against mine, as adding them would store them. References are the same if their bytes are.
 21. A switch or a merge with a limit never leaves me over it, and is refused for it only if I would have been. The limit is on my total size afterwards with the index freed, even if that's no more than it was. At or under it, the call does just what it does without one.
 22. A refused switch or merge changes nothing, not even whether I have an index.

@@ -219,7 +219,8 @@ pub fn Collection.merge(edit self, other: Collection) -> ignorable Size fails Na
   first_id
 }
 
-// Merges, unless the total size without an index would then be over the limit.
+// Merges, unless the total size without an index would then be over the limit. A name in use is
+// refused first. Members from another reference are unpacked twice, since all are measured first.
 pub fn Collection.merge_within(edit self, other: Collection, limit: Int) -> ignorable Size
     fails NameProblem | SizeProblem {
   spec shares_name = any name in other.given_names() {
@@ -254,7 +255,26 @@ pub fn Collection.merge_within(edit self, other: Collection, limit: Int) -> igno
   claim never panics except ["deep recursion"]
   claim terminates
 
-  @merge(other)
+  if @names.first_shared(other.names) is some(id) { fail NameProblem.name_in_use(id) }
+
+  proof size_is_total(self)
+  proof size_is_total(other)
+  proof totals_add_up(@reference, @added(), other.members)
+  left = room_after(@members, room: limit) else fail SizeProblem.over_limit(limit)
+  room = left - @reference.size
+  if other.reference == @reference or other.members.is_empty() {
+    if room_after(other.members, room) is none { fail SizeProblem.over_limit(limit) }
+  } else if @index is some(index) {
+    if not would_fit(other.members, index, room) { fail SizeProblem.over_limit(limit) }
+  } else {
+    index = Index.new(@reference)
+    if not would_fit(other.members, index, room) { fail SizeProblem.over_limit(limit) }
+    @index = index  // Only now, since a refusal mustn't leave one.
+  }
+
+  first_id = @merge(other)
+  proof size_is_total(self)
+  first_id
 }
 
 // Stores every member again, as if it had been added against the new reference. Ids and names
@@ -618,6 +638,20 @@ fn is_over(members: [Member], limit: Int) -> Bool {
   left < 0
 }
 
+// Returns what's left of the room after the members as they're stored, or none if they don't fit.
+fn room_after(members: [Member], room: Int) -> Int? {
+  spec rest = room - members.sum(member => member.stored_size())
+  claim if result is some(left) { left == rest and rest >= 0 } else { rest < 0 }
+
+  var left = room
+  for member in members {
+    if left < member.stored_size() { return none }
+    left -= member.stored_size()
+  }
+
+  if left < 0 { none } else { left }
+}
+
 // Whether the members would fit in this room if they were stored against the index's reference.
 // It keeps none of them, since their bookkeeping alone could take many times the room.
 fn would_fit(members: [Member], index: Index, room: Int) -> Bool {
@@ -651,4 +685,17 @@ spec fn Collection.is_held_in(self, contents: Contents) -> Bool {
 
 proof fn like_contents_hold(collection: Collection, contents: Contents) {
   claim if contents.is_like(collection.contents()) { collection.is_held_in(contents) }
+}
+
+proof fn size_is_total(collection: Collection) {
+  claim collection.size_without_index() == total_if_stored(collection.reference, collection.added())
+}
+
+proof fn totals_add_up(reference: [u8], sequences: [[u8]], more: [Member]) {
+  require fits(reference) and every sequence in sequences { fits(sequence) }
+  require every member in more { fits(member.sequence()) }
+  claim total_if_stored(reference, sequences + more.map(member => member.sequence()))
+    == total_if_stored(reference, sequences)
+      + more.sum(member => size_if_stored(reference, member.sequence()))
+  claim more.sum(member => size_if_stored(reference, member.sequence())) >= 0
 }
