@@ -13,7 +13,8 @@ fn main() {
   Console.print(lines.slice(id, 10, 17).utf8_lossy())  // RED fox
   Console.print("{lines.members_copying(4, 9)}")  // [0], since that member copies "quick".
 
-  lines.switch_reference("a quick RED fox")
+  // This is refused if the collection would then take more than 1 MB.
+  lines.switch_reference_within("a quick RED fox", limit: 1_000_000)
   Console.print(lines.read(id).utf8_lossy())  // the quick RED fox jumps
 
   lines.add_named("slow", "a slow RED fox")
@@ -39,6 +40,7 @@ Ids and positions count from 0, and a range includes its start but not its end. 
 | `add(sequence)` | Adds a member with no name, and returns its id. |
 | `add_named(name, sequence)` | Adds a member under a name, and returns its id. |
 | `merge(other)` | Adds all of another collection's members after yours, with their names, and returns the number that you had before. |
+| `merge_within(other, limit)` | Does the same, unless your total size would then be over the limit. |
 | `name(id)`, `id_of(name)` | Return a member's name, or a name's id, or none if there isn't one. |
 | `save()` | Returns bytes that hold the whole collection, without its index. |
 | `Collection.load(bytes)`, `Collection.load(bytes, limit)` | Return the collection that was saved as those bytes. |
@@ -47,6 +49,7 @@ Ids and positions count from 0, and a range includes its start but not its end. 
 | `members_copying(start, end)` | Lists the members that copy that whole range of the reference within one stretch. |
 | `members_copying_any_of(start, end)` | Lists the members that copy at least one position of it. |
 | `switch_reference(reference)` | Stores every member again, against another reference. |
+| `switch_reference_within(reference, limit)` | Does the same, unless your total size would then be over the limit. |
 | `pieces(id)`, `is_plain(id)` | Say how a member is stored. A plain member has no pieces. |
 | `stored_size(id)`, `total_size()` | Count the bytes of data that a member or the collection holds, leaving out names. |
 | `drop_index()` | Frees the search index. A later `add` or `switch_reference` builds one again. |
@@ -56,6 +59,8 @@ The two `members_copying` calls are about how members are stored, and aren't a s
 A name is any text that isn't empty, and names are compared byte for byte. `add_named` fails with a `NameProblem`, which is `:empty_name` or `:name_in_use(id)`, and then changes nothing.
 
 After `first = mine.merge(other)`, the other's member `i` has the id `first + i` in yours. Your reference, ids and names stay, and the two collections remain independent. If both have the same name, `merge` fails with `:name_in_use(id)` and changes nothing. The id is that of your member with the first such name, in the other's order. If the references differ, each of the other's members is read and added in turn, which takes as long as adding does and leaves you with an index.
+
+**Give a switch or a merge a limit, unless you know that the members are near the reference.** One that's unlike it is stored at full length, so a switch to the same reference in lower case turns 3.4 MB of genomes into 2 GB. The two `_within` calls fail with a `SizeProblem`, which is `:over_limit(limit)`, if `total_size` would be more than the limit afterwards, with the index freed. That's so even if the collection would shrink or stay as it is. A refused call changes nothing, not even whether you have an index, and one that isn't refused does just what the call with no limit does. If a merge also has a name in use, it's refused for the name.
 
 `load` repairs nothing. It fails with the first `LoadProblem` here that applies:
 
@@ -95,6 +100,8 @@ If two collections' references have the same bytes, merging copies the members a
 | Merging | 0.5 ms |
 | Reading and adding them one by one | 350 ms |
 | Merging, when the batch has another reference | 340 ms |
+
+A call with a limit measures the members one at a time, keeps none of them, and stops as soon as they're over. So a refusal only needs memory for building one index and working on one member. A call that goes ahead then divides each member again, and takes about twice as long as it would with no limit. A merge with the same reference just adds up the stored sizes, and still unpacks nothing and builds no index. With a limit of 20 MB, refusing both a switch of those 2,000 genomes to lower case and their merge into an empty reference took 55 ms, and switching them to a near reference took 0.8 s.
 
 ## The saved bytes
 Every number is unsigned and big-endian. *Sized bytes* are their count, in 8 bytes, and then the bytes themselves.
@@ -139,16 +146,18 @@ These hold for any reference and any members, in a new collection or a loaded on
 - After a merge, each of the other's members reads back exactly at its new id, and has its name, whatever the other's reference. Your own members read as before and keep their ids and names, and your reference stays. Merging a collection with no members changes nothing.
 - A merge is refused exactly when a member of yours and one of the other's have the same name. It then changes nothing, and gives your member's id for the first such name in the other's order.
 - If the references are the same, a merge builds no index, and leaves your index as it was. Its speed is only tested.
+- A switch or a merge with a limit never leaves you over it, and is refused for it exactly when you would have been. It then gives your limit and changes nothing, not even the index. Otherwise it leaves the same reference, members and names as the call with no limit. A shared name is refused first, as `merge` refuses it, and with the same reference no index is built.
 - `save` returns the bytes that the layout above gives for the reference, the sequences and the names, so nothing else affects them. They're no longer than the reference, the members' stored sizes and their names, plus 32 bytes for each member and 64 for the whole. Saving builds no index.
 - Whatever is saved loads again with the same reference, ids, names and contents, and so the same pieces, and with no index. The one exception is a collection that's over your limit, which is refused as that.
 - Any bytes that load give a collection that's within your limit and saves as those very bytes.
 - Saved bytes that are cut short, have anything appended or have any one byte changed are refused, and never as over the limit.
 - `load` refuses bytes as `:not_a_collection` exactly when they lack the mark, and as `:unknown_version` exactly when they have the mark and another version, which it gives. `:over_limit` gives your limit, and comes before any index is built.
-- `add`, `add_named`, `merge`, `switch_reference`, `save`, `load`, `id_of` and each call that takes an id or a range finish without a panic, unless memory or the stack runs out, as the next section says.
+- `add`, `add_named`, `merge`, `switch_reference`, the two `_within` calls, `save`, `load`, `id_of` and each call that takes an id or a range finish without a panic, unless memory or the stack runs out, as the next section says.
 
 ## Where the proofs stop
 They assume nothing about this package's own functions. They rely on the claims of Stet's libraries, such as that changing one byte changes a CRC-32.
-- Any call can run out of memory. A switch holds the new index and one unpacked member as it works, and each member that's unlike the new reference becomes plain. So a switch to an unrelated reference needs room for all the members at full length. The same goes for the members that are merged from another reference.
+- Any call can run out of memory. A switch holds the new index and one unpacked member as it works, and each member that's unlike the new reference becomes plain. So with no limit, a switch to an unrelated reference needs room for all the members at full length. The same goes for the members that are merged from another reference.
+- The limit on a switch or a merge counts what `total_size` does, so it leaves out names and bookkeeping, and the index too. A member is unpacked whole to be measured, however low the limit is. A switch with a limit holds your old index while it builds the new one.
 - `load`'s limit is only on the members' total length. It doesn't bound the reference, the index that's built from it, the names or the number of empty members. Those grow with the length of the bytes, so cap that too if someone else made them.
 - A change to several bytes isn't proved to be refused. If the checksum still fits and the rules are kept, the bytes load as a different collection.
 - The sort that builds the index, for an add, a merge, a switch or a load, calls itself, and isn't proved to fit on the stack. Each level has at most half the text of the one above, so there are under 50. A switch or a merge builds the index before it changes or adds any member.
@@ -164,6 +173,8 @@ They assume nothing about this package's own functions. They rely on the claims 
 - Loading takes at most twice as long as making the collection afresh. test/load_time.sh checks that for each row of the table of times.
 - Merging 2,000 genomes with the same reference takes under a tenth of the time of reading and adding them. test/merge_time.sh checks that.
 - Merged members don't keep the other's reference in memory, and a merge from another reference unpacks one member at a time. Each has a test under a memory limit of 2 MB.
+- A switch or a merge is refused before the room is taken. Tests refuse 50 MB of members under a memory limit of 2 MB, and a merge of 20,000 tiny ones under 1 MB. test/full_size.stet refuses 2 GB under 100 MB.
+- A switch or a merge that's within its limit leaves an index just when it would with no limit.
 - A merge leaves the other collection unchanged, and later changes to one don't reach the other. Stet's ownership rules ensure that, so it has tests and no claim.
 - Finding a name doesn't scan the members. test/full_size.stet times it among 100,000.
 - Which refusal is given for bytes that have the right checksum, and break a rule, when there's a limit.
