@@ -18,7 +18,7 @@ None.
 12. The same reference, with the same sequences and names in the same order, always saves as the same bytes. They're no longer than the reference, plus each member's stored size, its name's bytes and 32, plus 64.
 13. Saved bytes that are cut short, have anything appended or have one byte changed are refused, and never as over my limit.
 14. Saving changes nothing, unpacks no member and builds no index. Loading holds one unpacked member at most, and none before it has checked my limit. It reserves no room for a false count.
-15. Bytes that are both damaged and over my limit are refused as damaged if that shows without searching the reference, and otherwise as over the limit.
+15. Loading gives the first refusal that applies, in the order of the README's table: no mark; another version; damage to the layout or the checksum, a copy that isn't all in the reference, or a repeated name; over my limit; and last, as damaged, a member that isn't stored as adding would store it.
 16. After a merge, each member of the other collection reads back exactly from mine, with its name, at its old id plus the number of members that I had. My reference stays, and each of my own members keeps its id and its name, and reads as before.
 17. A merge leaves the other collection unchanged, and whatever I later do to either doesn't affect the other. A refused merge changes nothing, and nor does merging a collection with no members, whatever its reference.
 18. Merging a collection that has the same reference unpacks no member and builds no index, with a limit or without.

@@ -194,6 +194,25 @@ test "the limit is checked after the layout and the names, and before the refere
   expect Collection.load(file(twice, 2, late + late), limit: 7) fails :damaged
 }
 
+test "a member that isn't stored as adding would store it is only damaged within the limit" {
+  pieces: List<List<Piece>> = [
+    [literals("XYZ")],
+    [copied(0, 9), literals("X"), literals("Y")],
+    [copied(0, 4), copied(4, 8)],
+  ]
+
+  for wrong in pieces {
+    bytes = file(twice, 1, divided_member("", twice, wrong))
+    expect Collection.load(bytes, limit: 0) fails :over_limit(0)
+    expect Collection.load(bytes, limit: each(none, some(100))) fails :damaged
+  }
+}
+
+test "a copy that isn't all in the reference is damaged whatever the limit" {
+  bytes = file(twice, 1, divided_member("", twice, [copied(10, 18)]))
+  expect Collection.load(bytes, limit: each(none, some(0), some(100))) fails :damaged
+}
+
 test "a member of 100 MB is refused, loaded and saved in 2 MB of memory" {
   var rng = random.new(0)
   reference = rng.bytes(50_000)
