@@ -56,6 +56,8 @@ Ids and positions count from 0, and a range includes its start but not its end. 
 
 The two `members_copying` calls are about how members are stored, and aren't a search of their contents. A plain member copies nothing, and a stretch that the reference has twice is copied from the earlier place.
 
+**A member that isn't listed needn't differ from the reference there.** One change can hide the unchanged bytes after it, since the longest match for the changed byte and those after it is somewhere else. Against the reference in the example above, `the quick brown dox jumps over the lazy dog` is copy 0..16, copy 40..42 and copy 18..43, because its `do` is found in `dog`. It differs only at position 16, but neither call lists it for 17..18, though both do for 18..43. In a genome of 1 MB, one change hides about ten bytes. So before you report a variant, read that part of the member with `slice`.
+
 A name is any text that isn't empty, and names are compared byte for byte. `add_named` fails with a `NameProblem`, which is `:empty_name` or `:name_in_use(id)`, and then changes nothing.
 
 After `first = mine.merge(other)`, the other's member `i` has the id `first + i` in yours. Your reference, ids and names stay, and the two collections remain independent. If both have the same name, `merge` fails with `:name_in_use(id)` and changes nothing. The id is that of your member with the first such name, in the other's order. If the references differ, each of the other's members is read and added in turn, which takes as long as adding does and leaves you with an index.

@@ -549,6 +549,7 @@ pub fn Collection.stored_size(self, id: Int) -> Int fails Problem {
 
 // Returns the ids, in order, of the members that copy this whole range of the reference within one
 // stretch. A member that's stored plainly copies nothing, and nobody copies an empty range.
+// A member that isn't listed needn't differ there, since it may copy those bytes from elsewhere.
 pub fn Collection.members_copying(self, start: Int, end: Int) -> List<Size> fails Problem {
   claim succeeds == (0 <= start <= end <= @reference.size)
   claim if succeeds { is_id_list(result, @count()) }

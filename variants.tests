@@ -171,6 +171,18 @@ test "a member copies only the place that it's stored from, and a plain one copi
   expect collection.members_copying_any_of(5, 9).is_empty()
 }
 
+// README.md gives this example.
+test "one change can hide the unchanged byte after it from both calls" {
+  var collection = Collection.new(pangram)
+  id = collection.add("the quick brown dox jumps over the lazy dog")
+  expect collection.pieces(id) == [copied(0, 16), copied(40, 42), copied(18, 43)]
+  expect collection.slice(id, 17, 43) == pangram.bytes[17..]
+  expect collection.members_copying(17, 18).is_empty()
+  expect collection.members_copying_any_of(17, 18).is_empty()
+  expect collection.members_copying(18, 43) == [id]
+  expect collection.members_copying_any_of(18, 43) == [id]
+}
+
 // README.md warns of this. A byte that the reference has must be copied, one at a time.
 test "one N in the reference makes a member with a long run of them plain, and so unlisted" {
   var rng = random.new(0)
