@@ -79,7 +79,7 @@ After `first = mine.merge(other)`, the other's member `i` has the id `first + i`
 ## Room and time
 A piece is one copied stretch or one run of literals. It takes two numbers, of 1, 2, 4 or 8 bytes each, whichever holds the member's largest, and each literal takes a byte. A member is stored plainly if its length is less than that total. Either form also has 125 to 175 bytes of bookkeeping, which the sizes leave out. They leave out a name too, which is kept twice, so that it can be found.
 
-**Beware of long runs of one byte,** such as a gap of Ns in a genome or an erased block in a dump. A literal is only ever a byte that the reference lacks, so if the reference has that byte only singly, each byte of the run is a piece of its own. With one N in a reference of 100 KB, a member that's the same but for a run of 12,500 Ns is stored plainly, and so copies nothing. The way round is to append a long run of that byte to the reference. With 1,000 Ns there, the same member takes under 200 bytes.
+**Beware of long runs of one byte,** such as a gap of Ns in a genome or an erased block in a dump. A literal is only ever a byte that the reference lacks, so if the reference has that byte only singly, each byte of the run is a piece of its own. Take 100,000 bytes of random ACGT with one N as the reference, and a member that's the same but for Ns at 20,000..32,500. If the reference's N is at 50,000, the member stays divided, in 75,012 bytes. If it's at 90,000, each piece's source takes four bytes instead of two, so the member is stored plainly, and copies nothing. The way round is to append a long run of that byte to the reference. With 1,000 Ns there, the member takes under 200 bytes in either case.
 
 The first `add` builds a search index, in linear time, and so does each `switch_reference`. It's kept until `drop_index`, and is a little over four times the size of a reference of more than 64 KiB, up to 4 GiB. Building it briefly takes 8 to 20 times the size of the reference, and 11 to 15 times for a genome or random bytes. Reading never needs it. A slice takes a binary search of the member's pieces, and asking who copies a range scans all the members' pieces. Finding a name is one lookup in a hash table. Loading builds an index to check the members, if there are any, and then frees it. It unpacks one piece at a time.
 

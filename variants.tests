@@ -183,7 +183,7 @@ test "one change can hide the unchanged byte after it from both calls" {
   expect collection.members_copying_any_of(18, 43) == [id]
 }
 
-// README.md warns of this. A byte that the reference has must be copied, one at a time.
+// A byte that the reference has must be copied, one at a time.
 test "one N in the reference makes a member with a long run of them plain, and so unlisted" {
   var rng = random.new(0)
   genome = List.filled_by(100_000, _ => "ACGT".bytes[rng.below(4)])
@@ -196,6 +196,28 @@ test "one N in the reference makes a member with a long run of them plain, and s
 
   collection.switch_reference(genome + List.filled(1000, u8('N')))
   expect collection.stored_size(id) < 200 and collection.members_copying(0, 87_500) == [id]
+}
+
+// README.md gives this example, for any such reference.
+test "whether a long run makes a member plain depends on where the reference's N is" (seed: u8) {
+  n_at = each(50_000, 90_000)
+  var rng = random.new(seed), reference = List.filled_by(100_000, _ => "ACGT".bytes[rng.below(4)])
+  reference[n_at] = 'N'
+  var collection = Collection.new(reference)
+  id = collection.add(concat([
+    reference[..20_000],
+    List.filled(12_500, u8('N')),
+    reference[32_500..],
+  ]))
+  if n_at == 50_000 {
+    expect not collection.is_plain(id) and collection.stored_size(id) == 75_012
+    expect collection.members_copying(0, 100) == [id]
+  } else {
+    expect collection.is_plain(id) and collection.members_copying_any_of(0, 100).is_empty()
+  }
+
+  collection.switch_reference(reference + List.filled(1000, u8('N')))
+  expect collection.stored_size(id) < 200
 }
 
 test "a range that isn't in the reference is refused" {
