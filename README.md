@@ -77,6 +77,8 @@ After `first = mine.merge(other)`, the other's member `i` has the id `first + i`
 **Give a limit for bytes that someone else made.** Under 3 MB can describe a member of 200 GB. That loaded in 13 s and 22 MB of memory, but reading it whole or switching its reference would unpack it. A limit refused it in 5 ms. The checksum shows accidents, and not who made the bytes.
 
 ## Room and time
+**Every time in this README, and every bound on one, is for optimized native code,** as `stet build` or `stet release` makes it, unless it says otherwise. None is promised for a JavaScript or Wasm build. In JavaScript, loading the 100 members below that share no byte took 2.5 to 2.9 times as long as making them afresh.
+
 A piece is one copied stretch or one run of literals. It takes two numbers, of 1, 2, 4 or 8 bytes each, whichever holds the member's largest, and each literal takes a byte. A member is stored plainly if its length is less than that total. Either form also has 125 to 175 bytes of bookkeeping, which the sizes leave out. They leave out a name too, which is kept twice, so that it can be found.
 
 **Beware of long runs of one byte,** such as a gap of Ns in a genome or an erased block in a dump. A literal is only ever a byte that the reference lacks, so if the reference has that byte only singly, each byte of the run is a piece of its own. Take 100,000 bytes of random ACGT with one N as the reference, and a member that's the same but for Ns at 20,000..32,500. If the reference's N is at 50,000, the member stays divided, in 75,012 bytes. If it's at 90,000, each piece's source takes four bytes instead of two, so the member is stored plainly, and copies nothing. The way round is to append a long run of that byte to the reference. With 1,000 Ns there, the member takes under 200 bytes in either case.
@@ -172,8 +174,8 @@ They assume nothing about this package's own functions. They rely on the claims 
 - A later `add` uses the index that's there. test/full_size.stet checks that 200 of them take less time than the first.
 - Saving and loading unpack no whole member. A test refuses, loads and saves one of 100 MB under a memory limit of 2 MB.
 - A false count reserves no room. A test gives each count in the layout five false values, under a memory limit of 1 MB.
-- Loading takes at most twice as long as making the collection afresh. test/load_time.sh checks that for each row of the table of times.
-- Merging 2,000 genomes with the same reference takes under a tenth of the time of reading and adding them. test/merge_time.sh checks that.
+- In an optimized native build, loading takes at most twice as long as making the collection afresh. test/load_time.sh checks that for each row of the table of times.
+- In that build, merging 2,000 genomes with the same reference takes under a tenth of the time of reading and adding them. test/merge_time.sh checks that.
 - Merged members don't keep the other's reference in memory, and a merge from another reference unpacks one member at a time. Each has a test under a memory limit of 2 MB.
 - A switch or a merge is refused before the room is taken. Tests refuse 50 MB of members under a memory limit of 2 MB, and a merge of 20,000 tiny ones under 1 MB. test/full_size.stet refuses 2 GB under 100 MB.
 - A switch or a merge that's within its limit leaves an index just when it would with no limit.
@@ -186,4 +188,4 @@ They assume nothing about this package's own functions. They rely on the claims 
 
 The tests also compare the package with a slow, obvious model, which shares nothing with the proofs' definitions. They do that on short words, on generated sequences, additions, merges and switches, and on references of up to 70,000 bytes, on both sides of where positions take two bytes and four. The model also writes the saved bytes, from the layout above. test/full_size.stet checks some members' pieces against a 1 MB reference, by searching it directly.
 
-The times in "Room and time" are only measured, and so are the bookkeeping, the linear time to build the index and the memory that building it takes. No test has a reference of over 4 GiB. The wider sort that one would get is proved, and is tested on short texts.
+test/full_size.stet checks its bounds on time in unoptimized native code, and no test times a JavaScript or Wasm build. The times in "Room and time" are only measured, and so are the bookkeeping, the linear time to build the index and the memory that building it takes. No test has a reference of over 4 GiB. The wider sort that one would get is proved, and is tested on short texts.

@@ -1,4 +1,5 @@
 // Checks that loading a collection takes at most twice as long as making it afresh.
+// That bound is only for an optimized native build.
 import random
 import variants { Collection }
 

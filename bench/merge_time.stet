@@ -1,4 +1,5 @@
 // Merges 2,000 genomes into 2,000 others, and checks what that gives and how long it takes.
+// The bound on its time is only for an optimized native build.
 import random
 import variants { Collection }
 import ./common { check, random_sequence, variant }
