@@ -105,7 +105,7 @@ If two collections' references have the same bytes, merging copies the members a
 | Reading and adding them one by one | 350 ms |
 | Merging, when the batch has another reference | 340 ms |
 
-A call with a limit measures the members one at a time, keeps none of them, and stops as soon as they're over. So a refusal only needs memory for building one index and working on one member. A call that goes ahead then divides each member again, and takes about twice as long as it would with no limit. A merge with the same reference just adds up the stored sizes, and still unpacks nothing and builds no index. With a limit of 20 MB, refusing both a switch of those 2,000 genomes to lower case and their merge into an empty reference took 55 ms, and switching them to a near reference took 0.8 s.
+A call with a limit measures the members one at a time, keeps none of them, and stops as soon as they're over. So a refusal only needs memory for building one index and working on one member. A call that goes ahead then divides each member again, and takes about twice as long as it would with no limit. A merge with the same reference just adds up the stored sizes, and still unpacks nothing and builds no index. In bench/limits.stet, with a limit of 20 MB, refusing both a switch of 2,000 such genomes to lower case and their merge into an empty reference took 55 ms, and switching them to a near reference took 0.8 s.
 
 ## The saved bytes
 Every number is unsigned and big-endian. *Sized bytes* are their count, in 8 bytes, and then the bytes themselves.
@@ -177,7 +177,7 @@ They assume nothing about this package's own functions. They rely on the claims 
 - In an optimized native build, loading takes at most twice as long as making the collection afresh. test/load_time.sh checks that for each row of the table of times.
 - In that build, merging 2,000 genomes with the same reference takes under a tenth of the time of reading and adding them. test/merge_time.sh checks that.
 - Merged members don't keep the other's reference in memory, and a merge from another reference unpacks one member at a time. Each has a test under a memory limit of 2 MB.
-- A switch or a merge is refused before the room is taken. Tests refuse 50 MB of members under a memory limit of 2 MB, and a merge of 20,000 tiny ones under 1 MB. test/full_size.stet refuses 2 GB under 100 MB.
+- A switch or a merge is refused before the room is taken. Tests refuse 50 MB of members under a memory limit of 2 MB, and a merge of 20,000 tiny ones under 1 MB. test/limits.sh refuses 2 GB under 100 MB.
 - A switch or a merge that's within its limit leaves an index just when it would with no limit.
 - A merge leaves the other collection unchanged, and later changes to one don't reach the other. Stet's ownership rules ensure that, so it has tests and no claim.
 - Finding a name doesn't scan the members. test/full_size.stet times it among 100,000.

@@ -2,8 +2,7 @@
 // and how much room they take, saves and loads them, and prints how long each job took.
 import crc
 import random
-import tasks
-import variants { Collection, SizeProblem }
+import variants { Collection }
 import /bench/common { changes, check, random_sequence, variant }
 
 const reference_size = 1_000_000
@@ -167,32 +166,6 @@ fn check_longest_member() {
   check(refusal_of_copies((1 << 22) + 1).contains("damaged"), "no member has more than 2^48 items")
 }
 
-// Without their limit, the two calls that are refused would each take 2 GB.
-fn check_limits(genome: [u8]) {
-  limit = 20_000_000
-  Console.print("{member_count} genomes, with a limit of {limit} and 100 MB of memory")
-  tasks.isolated(limits: tasks.Limits { memory: 100_000_000 }, () => {
-    var genomes = Collection.new(genome), empty = Collection.new(""), refusals = 0
-    for id in 0..member_count { genomes.add(variant(genome, id, "ACGT")) }
-    before = genomes.save()
-    timed("refuse a switch and a merge", () => {
-      genomes.switch_reference_within(genome.lower_ascii(), limit) catch SizeProblem.over_limit(_) {
-        refusals += 1
-      }
-
-      _ = empty.merge_within(genomes, limit) catch SizeProblem.over_limit(_) { refusals += 1 }
-    })
-
-    check(refusals == 2, "a switch and a merge that are over the limit are refused")
-    check(genomes.save() == before, "a refused switch changes nothing")
-    check(empty.save() == Collection.new("").save(), "a refused merge changes nothing")
-
-    timed("switch reference", () => genomes.switch_reference_within(genomes.read(0), limit))
-    check(genomes.reference() == variant(genome, 0, "ACGT"), "a switch within the limit is made")
-    check_members(genomes, genome, "ACGT")
-  })
-}
-
 fn run(title: Str, original: [u8], alphabet: [u8]) {
   Console.print("{member_count} {title} of {reference_size} bytes, with {changes} changes each")
   var collection = Collection.new(original), rng = random.new(0)
@@ -246,7 +219,6 @@ fn main() {
   check_index_is_reused(genome[..100_000])
   check_names_are_not_scanned()
   check_longest_member()
-  check_limits(genome)
   run("genomes", genome, "ACGTN")
   run("device dumps", device_dump(edit rng), List.filled_by(256, byte => u8(byte)))
 }
