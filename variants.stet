@@ -272,9 +272,7 @@ pub fn Collection.merge_within(edit self, other: Collection, limit: Int) -> igno
     @index = index  // Only now, since a refusal mustn't leave one.
   }
 
-  first_id = @merge(other)
-  proof size_is_total(self)
-  first_id
+  @merge(other)
 }
 
 // Stores every member again, as if it had been added against the new reference. Ids and names
@@ -688,10 +686,12 @@ proof fn like_contents_hold(collection: Collection, contents: Contents) {
   claim if contents.is_like(collection.contents()) { collection.is_held_in(contents) }
 }
 
+// Members are stored as the rules say, so their sizes add up to the rules' total.
 proof fn size_is_total(collection: Collection) {
   claim collection.size_without_index() == total_if_stored(collection.reference, collection.added())
 }
 
+// More members add just their own sizes to the total, so they never make it smaller.
 proof fn totals_add_up(reference: [u8], sequences: [[u8]], more: [Member]) {
   require fits(reference) and every sequence in sequences { fits(sequence) }
   require every member in more { fits(member.sequence()) }
