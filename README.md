@@ -83,7 +83,7 @@ A piece is one copied stretch or one run of literals. It takes two numbers, of 1
 
 **Beware of long runs of one byte,** such as a gap of Ns in a genome or an erased block in a dump. A literal is only ever a byte that the reference lacks, so if the reference has that byte only singly, each byte of the run is a piece of its own. Take 100,000 bytes of random ACGT with one N as the reference, and a member that's the same but for Ns at 20,000..32,500. If the reference's N is at 50,000, the member stays divided, in 75,012 bytes. If it's at 90,000, each piece's source takes four bytes instead of two, so the member is stored plainly, and copies nothing. The way round is to append a long run of that byte to the reference. With 1,000 Ns there, the member takes under 200 bytes in either case.
 
-The first `add` builds a search index, in linear time, and so does each `switch_reference`. It's kept until `drop_index`, and is a little over four times the size of a reference of more than 64 KiB, up to 4 GiB. Building it briefly takes 8 to 20 times the size of the reference, and 11 to 15 times for a genome or random bytes. Reading never needs it. A slice takes a binary search of the member's pieces, and asking who copies a range scans all the members' pieces. Finding a name is one lookup in a hash table. Loading builds an index to check the members, if there are any, and then frees it. It unpacks one piece at a time.
+The first `add` builds a search index, in linear time, and so does each `switch_reference`. It's kept until `drop_index`, and is a little over four times the size of a reference of more than 64 KiB, up to 4 GiB. Building it briefly takes 8 to 21 times the size of the reference, and 11 to 15 times for a genome or random bytes. Reading never needs it. A slice takes a binary search of the member's pieces, and asking who copies a range scans all the members' pieces. Finding a name is one lookup in a hash table. Loading builds an index to check the members, if there are any, and then frees it. It unpacks one piece at a time.
 
 test/full_size.stet stores 2,000 genomes of 1 MB, with 100 changes each. Those 2 GB take 3.4 MB, or 7.7 MB with the index. In a release build on one core, adding them all or switching their reference took about 0.4 s, reading 100 bytes took under 0.1 µs, and asking who copies a range took 0.6 ms.
 
