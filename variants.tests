@@ -1,17 +1,15 @@
 import random
 import tasks
 import ./internal/model
-import ./internal/samples { mutated, repetitive }
+import ./internal/samples { copied, literals, mutated, random_genome, repetitive }
 
 const pangram = "the quick brown fox jumps over the lazy dog"
-
-fn copied(start: Size, end: Size) -> Piece { :copied(Stretch { start, end }) }
 
 test "a member is kept as copies and literals, and reads back" {
   var collection = Collection.new(pangram)
   id = collection.add("the quick RED fox jumps")
   expect id == 0 and collection.count() == 1 and collection.length(id) == 23
-  expect collection.pieces(id) == [copied(0, 10), :literals(copy "RED".bytes), copied(15, 25)]
+  expect collection.pieces(id) == [copied(0, 10), literals("RED"), copied(15, 25)]
   expect collection.stored_size(id) == 9
   expect collection.read(id) == "the quick RED fox jumps".bytes
   expect collection.slice(id, 8, 15) == "k RED f".bytes
@@ -185,8 +183,7 @@ test "one change can hide the unchanged byte after it from both calls" {
 
 // A byte that the reference has must be copied, one at a time.
 test "one N in the reference makes a member with a long run of them plain, and so unlisted" {
-  var rng = random.new(0)
-  genome = List.filled_by(100_000, _ => "ACGT".bytes[rng.below(4)])
+  genome = random_genome(seed: 0, size: 100_000)
   var collection = Collection.new(genome)
   id = collection.add(concat([genome[..87_500], List.filled(12_500, u8('N'))]))
   expect collection.stored_size(id) < 13_000 and collection.members_copying(0, 87_500) == [id]
@@ -201,7 +198,7 @@ test "one N in the reference makes a member with a long run of them plain, and s
 // README.md gives this example, for any such reference.
 test "whether a long run makes a member plain depends on where the reference's N is" (seed: u8) {
   n_at = each(50_000, 90_000)
-  var rng = random.new(seed), reference = List.filled_by(100_000, _ => "ACGT".bytes[rng.below(4)])
+  var reference = random_genome(seed, size: 100_000)
   reference[n_at] = 'N'
   var collection = Collection.new(reference)
   id = collection.add(concat([
@@ -479,7 +476,7 @@ fn reloaded(collection: Collection) -> Collection { Collection.load(collection.s
 test "the loaded sample answers as the saved one does without its index" {
   loaded = reloaded(sample())
   expect loaded.reference() == pangram.bytes and loaded.count() == 3 and loaded.total_size() == 55
-  expect loaded.pieces(0) == [copied(0, 10), :literals(copy "RED".bytes), copied(15, 25)]
+  expect loaded.pieces(0) == [copied(0, 10), literals("RED"), copied(15, 25)]
   expect loaded.slice(0, 10, 17) == "RED fox".bytes
   expect loaded.is_plain(1) and loaded.name(1) is none
   expect loaded.pieces(2) == []
@@ -567,7 +564,7 @@ test "after a merge, switching either collection leaves the other alone" {
   expect mine.save() == merged and merged.size == 221
 
   mine.switch_reference("a lazy RED fox")
-  expect mine.pieces(2) == [:literals(copy "the".bytes), copied(1, 7), copied(11, 14)]
+  expect mine.pieces(2) == [literals("the"), copied(1, 7), copied(11, 14)]
   expect mine.read(2) == "the lazy fox".bytes
 
   mine.switch_reference("")
@@ -752,8 +749,7 @@ test "without a limit, a switch or a merge can't be refused for its size" {
 }
 
 test "a switch or a merge that would take 50 MB is refused in 2 MB of memory" {
-  var rng = random.new(0)
-  genome = List.filled_by(50_000, _ => "ACGT".bytes[rng.below(4)])
+  genome = random_genome(seed: 0, size: 50_000)
   var genomes = Collection.new(genome)
   for seed in 0..1000 { genomes.add(near(u8(seed % 256), genome)) }
   is_switch = each(true, false)

@@ -1,8 +1,6 @@
 import random
 import ./model
-import ./samples { all_words, mutated, repetitive }
-
-fn index_of(reference: [u8]) -> Index { Index.new(Frozen.of(copy reference)) }
+import ./samples { all_words, index_of, mutated, repetitive }
 
 fn divided(reference: [u8], sequence: [u8]) -> Division {
   divide(index_of(reference), sequence, Size.largest()) else panic("there's no budget")

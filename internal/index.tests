@@ -1,5 +1,5 @@
 import random
-import ./samples { all_words, repetitive }
+import ./samples { all_words, index_of, repetitive }
 
 // The plain version, which tries every start.
 fn best_start_by_scan(reference: [u8], text: [u8]) -> Size? {
@@ -11,8 +11,6 @@ fn best_start_by_scan(reference: [u8], text: [u8]) -> Size? {
 
   best
 }
-
-fn index_of(reference: [u8]) -> Index { Index.new(Frozen.of(copy reference)) }
 
 fn best_start_in(reference: Str, text: Str) -> Size? { index_of(reference).best_start(text) }
 

@@ -1,6 +1,8 @@
+import ./samples { index_of }
+
 // The forms of a sequence that keep the rules.
 fn right_forms(sequence: Str) -> List<Text> {
-  index = Index.new(Frozen.of(copy "abcdefgh".bytes))
+  index = index_of("abcdefgh")
   divided = divide(index, sequence, Size.largest()) else panic("there's no budget")
   var forms = List<Text>()
   if Member.plain(copy sequence.bytes).keeps_rules(index) { forms.push("plain") }

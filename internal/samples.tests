@@ -1,11 +1,19 @@
 // Inputs that several modules' tests share.
 
 import random
+import /bench/common { random_sequence }
+import ./division { Piece, Stretch }
+import ./index { Index }
 
-// A generated list of these repeats itself often, so matches tie and suffixes share long prefixes.
-pub type Letter = u8 where 'a' <= it <= 'c'
+pub fn copied(start: Size, end: Size) -> Piece { :copied(Stretch { start, end }) }
+pub fn literals(run: Str) -> Piece { :literals(copy run.bytes) }
 
-pub fn bytes_of(letters: [Letter]) -> List<u8> { letters.map(letter => u8(letter)) }
+pub fn index_of(reference: [u8]) -> Index { Index.new(Frozen.of(copy reference)) }
+
+pub fn random_genome(seed: Int, size: Size) -> List<u8> {
+  var rng = random.new(seed)
+  random_sequence(edit rng, size, "ACGT")
+}
 
 // Every word of at most max_size letters from the alphabet.
 pub fn all_words(alphabet: [u8], max_size: Size) -> List<List<u8>> {

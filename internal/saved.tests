@@ -3,7 +3,7 @@ import random
 import tasks
 import /variants { Collection, Piece, Stretch }
 import ./model { divided_member, file, number, numbers, plain_member, sealed, sized }
-import ./samples { mutated }
+import ./samples { copied, literals, mutated }
 
 fn sample_bytes() -> List<u8> {
   var collection = Collection.new("the quick brown fox jumps over the lazy dog")
@@ -70,8 +70,6 @@ test "every change of one byte is refused" {
 
 const twice = "abcdefgh-abcdefgh"
 
-fn copied(start: Size, end: Size) -> Piece { :copied(Stretch { start, end }) }
-fn literals(run: Str) -> Piece { :literals(copy run.bytes) }
 fn load_member(member: [u8]) -> Collection { Collection.load(file(twice, 1, member)) }
 fn load_pieces(pieces: [Piece]) -> Collection { load_member(divided_member("", twice, pieces)) }
 
