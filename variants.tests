@@ -2,8 +2,10 @@ import random
 import tasks
 import ./internal/model
 import ./internal/samples { copied, literals, mutated, random_genome, repetitive }
-
-const pangram = "the quick brown fox jumps over the lazy dog"
+import ./tests/helpers {
+  add_batch, expect_member, expect_saved, indexed_mine, loaded_batch, loaded_mine, near, odd_names,
+  pangram, random_batch, reloaded, sample, unrelated,
+}
 
 test "a member is kept as copies and literals, and reads back" {
   var collection = Collection.new(pangram)
@@ -66,45 +68,6 @@ test "a refusal says what was asked for" {
   _ = collection.slice(id, 2, 9) catch e { messages.push("{e}") }
   expect messages
     == ["no member has the id 7", "position 5 isn't in 0..5", "2..9 isn't a range within 0..5"]
-}
-
-// Expects a member to read as the sequence, and to be stored as the model says.
-fn expect_member(collection: Collection, id: Int, reference: [u8], sequence: [u8]) {
-  expect collection.read(id) == sequence and collection.length(id) == sequence.size
-  for position in 0..sequence.size by 7 {
-    end = min(position + 20, sequence.size)
-    expect collection.at(id, position) == sequence[position]
-    expect collection.slice(id, position, end) == sequence[position..end]
-  }
-
-  pieces = model.greedy_pieces(reference, sequence)
-  divided_size = model.divided_size(reference, pieces)
-  expect collection.stored_size(id) == min(sequence.size, divided_size)
-  expect collection.is_plain(id) == (sequence.size < divided_size)
-  expect collection.pieces(id) == if sequence.size < divided_size { none } else { some(pieces) }
-}
-
-// Expects the model's bytes, within the bound on their length, and that they load as they were.
-fn expect_saved(collection: Collection, reference: [u8], sequences: [List<u8>], names: [Text?]) {
-  bytes = collection.save()
-  expect bytes == model.saved(reference, sequences, names)
-
-  var bound = reference.size + 64
-  for id, name in names {
-    bound += collection.stored_size(id) + (name?.size else 0) + 32
-  }
-
-  expect bytes.size <= bound
-
-  var unindexed = copy collection
-  unindexed.drop_index()
-  loaded = Collection.load(bytes)
-  expect loaded.reference() == reference and loaded.count() == sequences.size
-  expect loaded.total_size() == unindexed.total_size() and loaded.save() == bytes
-  for id, sequence in sequences {
-    expect loaded.read(id) == sequence and loaded.name(id) == names[id]
-    expect loaded.pieces(id) == collection.pieces(id)
-  }
 }
 
 test "members from near to far are stored as the model says" (seed: u32) {
@@ -284,39 +247,6 @@ type Step =
 
 type Steps = List<Step> where it.size <= 10
 
-fn near(seed: u8, reference: [u8]) -> List<u8> {
-  var rng = random.new(seed)
-  mutated(edit rng, reference, rng.below(4), "acgtn")
-}
-
-fn unrelated(seed: u8) -> List<u8> {
-  var rng = random.new(seed)
-  repetitive(edit rng, rng.below(24), [0, 'a', 'c', 255])
-}
-
-data Batch { collection: Collection, sequences: List<List<u8>> = [], names: List<Text?> = [] }
-
-// Makes up to three members, against this reference, one that's near it or one that's unrelated.
-fn random_batch(seed: u8, reference: [u8]) -> Batch {
-  references = [copy reference, near(seed, reference), unrelated(seed)]
-  var rng = random.new(seed), batch = Batch { collection: Collection.new(references[seed % 3]) }
-  for byte in rng.bytes(rng.below(4)) {
-    sequence = if rng.below(3) == 0 { unrelated(byte) } else { near(byte, reference) }
-    name = odd_names[byte % odd_names.size]
-    if rng.below(3) == 0 or batch.names.has(name) {
-      batch.collection.add(sequence)
-      batch.names.push(none)
-    } else {
-      batch.collection.add_named(name, sequence)
-      batch.names.push(name)
-    }
-
-    batch.sequences.push(sequence)
-  }
-
-  batch
-}
-
 test "after any steps, it's as if each member had been added against the reference" (steps: Steps) {
   var reference = copy "gattacagattacacatgcc".bytes, sequences = List<List<u8>>()
   var collection = Collection.new(reference), names = List<Text?>()
@@ -417,14 +347,6 @@ test "50 MB of near-identical members are added, switched and read in 2 MB of me
   })
 }
 
-fn sample(reference: Str = pangram) -> Collection {
-  var collection = Collection.new(reference)
-  collection.add_named("red", "the quick RED fox jumps")
-  collection.add("XYZ")
-  collection.add_named("blank", "")
-  collection
-}
-
 test "a name finds its member, before and after a switch" {
   var collection = sample()
   if each(false, true) { collection.switch_reference("a quick RED fox") }
@@ -436,9 +358,6 @@ test "a name finds its member, before and after a switch" {
     expect collection.name(bad) fails :no_member(_)
   }
 }
-
-// The first two look alike, but one has a combining accent.
-const odd_names: List<Text> = ["\u{e9}", "e\u{301}", "e", "E", " ", "e ", "\0", "e\0", "\n"]
 
 test "names are compared byte for byte" {
   var collection = Collection.new(pangram)
@@ -470,8 +389,6 @@ test "the sample saves as the README's layout says, and saving builds no index" 
   expect collection.save().size == 166 and collection.total_size() == 55
   expect Collection.new("").save().size == 32
 }
-
-fn reloaded(collection: Collection) -> Collection { Collection.load(collection.save()) }
 
 test "the loaded sample answers as the saved one does without its index" {
   loaded = reloaded(sample())
@@ -509,25 +426,6 @@ test "the saved bytes don't depend on earlier switches and loads" {
   expect loaded.save() == sample().save()
 }
 
-fn loaded_mine() -> Collection {
-  var collection = Collection.new(pangram)
-  collection.add_named("red", "the quick RED fox jumps")
-  collection.add("XYZ")
-  reloaded(collection)
-}
-
-fn add_batch(edit collection: Collection) {
-  collection.add_named("lazy", "the lazy fox")
-  collection.add("XYZ")
-  collection.add_named("blank", "")
-}
-
-fn loaded_batch(reference: Str = pangram) -> Collection {
-  var collection = Collection.new(reference)
-  add_batch(edit collection)
-  reloaded(collection)
-}
-
 test "a merge puts the other's members after mine, with their names, and leaves the other alone" {
   var mine = loaded_mine()
   batch = loaded_batch()
@@ -544,11 +442,9 @@ test "a merge puts the other's members after mine, with their names, and leaves 
 }
 
 test "after a merge, it's as if the members had been added one by one" {
-  var mine = loaded_mine(), added = Collection.new(pangram)
+  var mine = loaded_mine(), added = indexed_mine()
   batch = loaded_batch()
   mine.merge(batch)
-  added.add_named("red", "the quick RED fox jumps")
-  added.add("XYZ")
   add_batch(edit added)
   expect mine.save().size == 221 and mine.save() == added.save() and reloaded(mine).count() == 5
 
@@ -678,9 +574,7 @@ test "a switch is refused over the limit even if it would shrink the collection"
 }
 
 test "a refused switch keeps my index" {
-  var mine = Collection.new(pangram)
-  mine.add_named("red", "the quick RED fox jumps")
-  mine.add("XYZ")
+  var mine = indexed_mine()
   expect mine.total_size() == 100
   expect mine.switch_reference_within("a quick RED fox", limit: 36) fails :over_limit(36)
   expect mine.total_size() == 100

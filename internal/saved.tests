@@ -1,17 +1,12 @@
 // What loading refuses. These go through the package's own `load`, which also checks the members.
 import random
 import tasks
-import /variants { Collection, Piece, Stretch }
+import /tests/helpers { sample }
+import /variants { Collection, Piece }
 import ./model { divided_member, file, number, numbers, plain_member, sealed, sized }
 import ./samples { copied, literals, mutated }
 
-fn sample_bytes() -> List<u8> {
-  var collection = Collection.new("the quick brown fox jumps over the lazy dog")
-  collection.add_named("red", "the quick RED fox jumps")
-  collection.add("XYZ")
-  collection.add_named("blank", "")
-  collection.save()
-}
+fn sample_bytes() -> List<u8> { sample().save() }
 
 test "a refusal says which it is" {
   var next_version = sample_bytes(), messages = List<Text>()
