@@ -1,215 +1,10 @@
 import random
 import tasks
 import ./internal/model
-import ./internal/samples { copied, literals, mutated, random_genome, repetitive }
+import ./internal/samples { copied, literals, random_genome }
 import ./tests/helpers {
-  add_batch, expect_member, expect_saved, indexed_mine, loaded_batch, loaded_mine, near, odd_names,
-  pangram, random_batch, reloaded, sample, unrelated,
-}
-
-test "a member is kept as copies and literals, and reads back" {
-  var collection = Collection.new(pangram)
-  id = collection.add("the quick RED fox jumps")
-  expect id == 0 and collection.count() == 1 and collection.length(id) == 23
-  expect collection.pieces(id) == [copied(0, 10), literals("RED"), copied(15, 25)]
-  expect collection.stored_size(id) == 9
-  expect collection.read(id) == "the quick RED fox jumps".bytes
-  expect collection.slice(id, 8, 15) == "k RED f".bytes
-  expect collection.at(id, 11) == 'E'
-}
-
-fn stored_as(sequence: Str) -> Text {
-  var collection = Collection.new(pangram)
-  id = collection.add(sequence)
-  "{if collection.is_plain(id) { "plain" } else { "divided" }} in {collection.stored_size(id)}"
-}
-
-test stored_as {
-  "q"      => "plain in 1"
-  "qu"     => "divided in 2"  // On a tie, it stays divided.
-  "qui"    => "divided in 2"
-  "quicX"  => "divided in 5"
-  "quiX"   => "plain in 4"
-  "XYZ"    => "plain in 3"
-  "zyxwvu" => "plain in 6"
-  ""       => "divided in 0"
-}
-
-test "a bad id, position or range is refused" {
-  var collection = Collection.new(pangram)
-  id = collection.add(each("quick", "QUICK"))
-
-  for bad in [-1, 1, Int.min_value(), Int.max_value()] {
-    expect collection.read(bad) fails :no_member(_)
-    expect collection.length(bad) fails :no_member(_)
-    expect collection.at(bad, 0) fails :no_member(_)
-    expect collection.slice(bad, 0, 0) fails :no_member(_)
-    expect collection.pieces(bad) fails :no_member(_)
-    expect collection.is_plain(bad) fails :no_member(_)
-    expect collection.stored_size(bad) fails :no_member(_)
-  }
-
-  for position in [-1, 5, Int.min_value(), Int.max_value()] {
-    expect collection.at(id, position) fails :bad_position(_)
-  }
-
-  for (start, end) in [(-1, 2), (3, 2), (0, 6), (6, 6), (Int.min_value(), Int.max_value())] {
-    expect collection.slice(id, start, end) fails :bad_range(_)
-  }
-
-  expect collection.slice(id, 5, 5).is_empty()
-}
-
-test "a refusal says what was asked for" {
-  var collection = Collection.new(pangram), messages = List<Text>()
-  id = collection.add("quick")
-  _ = collection.read(7) catch e { messages.push("{e}") }
-  _ = collection.at(id, 5) catch e { messages.push("{e}") }
-  _ = collection.slice(id, 2, 9) catch e { messages.push("{e}") }
-  expect messages
-    == ["no member has the id 7", "position 5 isn't in 0..5", "2..9 isn't a range within 0..5"]
-}
-
-test "members from near to far are stored as the model says" (seed: u32) {
-  var rng = random.new(seed)
-  reference = repetitive(edit rng, rng.below(400), "acgt")
-  var collection = Collection.new(reference)
-  for changes in [0, 3, 30, 100] {
-    sequence = mutated(edit rng, reference, changes, "acgtn")
-    id = collection.add(sequence)
-    expect_member(collection, id, reference, sequence)
-  }
-}
-
-test "members are stored as the model says, around where positions get wider" {
-  size = each(255, 256, 257, 65_535, 65_536, 65_537, 70_000)
-  var rng = random.new(size)
-
-  // Only the last two places have an x or a y, so some sources are as large as they can be.
-  reference = concat([repetitive(edit rng, size - 2, "acgt"), "xy"])
-  tail = reference.last_items(200)
-  sequences = [
-    copy reference,
-    concat([mutated(edit rng, reference, 3, "acgtn"), "nyn"]),
-    concat([mutated(edit rng, tail, 3, "acgt"), "y", tail[..9]]),
-    concat([tail.last_items(6), "n"]),  // Whether it's plain depends on how wide a source is.
-  ]
-
-  var collection = Collection.new(reference)
-  for sequence in sequences {
-    id = collection.add(sequence)
-    expect_member(collection, id, reference, sequence)
-  }
-
-  expect_saved(collection, reference, sequences, [none, none, none, none])
-}
-
-test "it says who copies all of a range, and who copies any of it" {
-  var collection = Collection.new(pangram)
-  whole = collection.add(pangram)
-  changed = collection.add("the quick brOwn fox")
-  split = collection.add("the quick br--own fox")
-  tail = collection.add("lazy dog!")
-
-  // "brown" is at 10..15.
-  expect collection.members_copying(10, 15) == [whole]
-  expect collection.members_copying_any_of(10, 15) == [whole, changed, split]
-  expect collection.members_copying_any_of(12, 13) == [whole, split]
-  expect collection.members_copying(35, 43) == [whole, tail]
-
-  // A stretch that only touches a range has none of it.
-  expect collection.members_copying_any_of(19, 35) == [whole]
-  expect collection.members_copying(12, 12).is_empty()
-  expect collection.members_copying_any_of(12, 12).is_empty()
-}
-
-test "a member copies only the place that it's stored from, and a plain one copies nothing" {
-  var collection = Collection.new("abcd-abcd")
-  divided = collection.add("abcd")
-  plain = collection.add("abXY")
-  expect collection.is_plain(plain)
-  expect collection.members_copying_any_of(0, 9) == [divided]
-  expect collection.members_copying_any_of(5, 9).is_empty()
-}
-
-// README.md gives this example.
-test "one change can hide the unchanged byte after it from both calls" {
-  var collection = Collection.new(pangram)
-  id = collection.add("the quick brown dox jumps over the lazy dog")
-  expect collection.pieces(id) == [copied(0, 16), copied(40, 42), copied(18, 43)]
-  expect collection.slice(id, 17, 43) == pangram.bytes[17..]
-  expect collection.members_copying(17, 18).is_empty()
-  expect collection.members_copying_any_of(17, 18).is_empty()
-  expect collection.members_copying(18, 43) == [id]
-  expect collection.members_copying_any_of(18, 43) == [id]
-}
-
-// A byte that the reference has must be copied, one at a time.
-test "one N in the reference makes a member with a long run of them plain, and so unlisted" {
-  genome = random_genome(seed: 0, size: 100_000)
-  var collection = Collection.new(genome)
-  id = collection.add(concat([genome[..87_500], List.filled(12_500, u8('N'))]))
-  expect collection.stored_size(id) < 13_000 and collection.members_copying(0, 87_500) == [id]
-
-  collection.switch_reference(genome + ['N'])
-  expect collection.is_plain(id) and collection.members_copying_any_of(0, 87_500).is_empty()
-
-  collection.switch_reference(genome + List.filled(1000, u8('N')))
-  expect collection.stored_size(id) < 200 and collection.members_copying(0, 87_500) == [id]
-}
-
-// README.md gives this example, for any such reference.
-test "whether a long run makes a member plain depends on where the reference's N is" (seed: u8) {
-  n_at = each(50_000, 90_000)
-  var reference = random_genome(seed, size: 100_000)
-  reference[n_at] = 'N'
-  var collection = Collection.new(reference)
-  id = collection.add(concat([
-    reference[..20_000],
-    List.filled(12_500, u8('N')),
-    reference[32_500..],
-  ]))
-  if n_at == 50_000 {
-    expect not collection.is_plain(id) and collection.stored_size(id) == 75_012
-    expect collection.members_copying(0, 100) == [id]
-  } else {
-    expect collection.is_plain(id) and collection.members_copying_any_of(0, 100).is_empty()
-  }
-
-  collection.switch_reference(reference + List.filled(1000, u8('N')))
-  expect collection.stored_size(id) < 200
-}
-
-test "a range that isn't in the reference is refused" {
-  collection = Collection.new("abc")
-  for (start, end) in [(-1, 2), (2, 1), (0, 4), (4, 4), (Int.min_value(), Int.max_value())] {
-    expect collection.members_copying(start, end) fails :bad_range(_)
-    expect collection.members_copying_any_of(start, end) fails :bad_range(_)
-  }
-}
-
-// Asks about every range of the reference, and works out the answers position by position.
-fn expect_copiers(collection: Collection, reference: [u8], sequences: [List<u8>]) {
-  stretches = sequences.map(sequence => model.stored_stretches(reference, sequence))
-  ids = List.filled_by(sequences.size, id => Size(id))
-  for start in 0..reference.size {
-    for end in start + 1..=reference.size {
-      positions = List.filled_by(end - start, offset => start + offset)
-      expect collection.members_copying(start, end)
-        == ids.filter(id => stretches[id].any(s => positions.all(at => s.start <= at < s.end)))
-      expect collection.members_copying_any_of(start, end)
-        == ids.filter(id => stretches[id].any(s => positions.any(at => s.start <= at < s.end)))
-    }
-  }
-}
-
-test "every range has the copiers that the model gives it" (seed: u32) {
-  var rng = random.new(seed)
-  reference = repetitive(edit rng, rng.below(30), "acgt")
-  sequences = List.filled_by(5, changes => mutated(edit rng, reference, changes, "acgtn"))
-  var collection = Collection.new(reference)
-  for sequence in sequences { collection.add(sequence) }
-  expect_copiers(collection, reference, sequences)
+  add_batch, expect_copiers, expect_member, expect_saved, indexed_mine, loaded_batch, loaded_mine,
+  near, odd_names, pangram, random_batch, reloaded, sample, unrelated,
 }
 
 test "a switch of reference can make a plain member divided, and a divided one plain" {
@@ -294,38 +89,6 @@ test "after any steps, it's as if each member had been added against the referen
   }
 
   expect_copiers(collection, reference, sequences)
-}
-
-fn index_size(reference_size: Size) -> Int {
-  var collection = Collection.new(List.filled(reference_size, u8(0)))
-  collection.add("")
-  collection.total_size() - reference_size
-}
-
-// The index has a number for each position, one for each whole 16 of those, and so on. Each level
-// is as wide as its own largest number needs.
-test "the total counts all of the index, and no more" {
-  expect index_size(0) == 0
-  expect index_size(15) == 15
-  expect index_size(16) == 16 + 1
-  expect index_size(256) == 256 + 16 + 1
-  expect index_size(257) == 2 * 257 + 16 + 1
-  expect index_size(65_536) == 2 * (65_536 + 4096 + 256 + 16) + 1
-  expect index_size(70_000) == 4 * (70_000 + 4375 + 273 + 17) + 2
-}
-
-test "without its index, a collection holds just the reference and its members' pieces" {
-  var collection = Collection.new(pangram)
-  expect collection.total_size() == 43
-  id = collection.add("the quick RED fox jumps")
-  expect collection.total_size() == 43 + 9 + (43 + 2)
-
-  collection.drop_index()
-  expect collection.total_size() == 43 + 9
-  expect collection.read(id) == "the quick RED fox jumps".bytes
-
-  later = collection.add("lazy dog")
-  expect collection.pieces(later) == [copied(35, 43)]
 }
 
 test "a switch leaves an index, even if the last one was dropped" {

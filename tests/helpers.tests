@@ -124,3 +124,18 @@ pub fn expect_saved(
     expect loaded.pieces(id) == collection.pieces(id)
   }
 }
+
+// Asks about every range of the reference, and works out the answers position by position.
+pub fn expect_copiers(collection: Collection, reference: [u8], sequences: [List<u8>]) {
+  stretches = sequences.map(sequence => model.stored_stretches(reference, sequence))
+  ids = List.filled_by(sequences.size, id => Size(id))
+  for start in 0..reference.size {
+    for end in start + 1..=reference.size {
+      positions = List.filled_by(end - start, offset => start + offset)
+      expect collection.members_copying(start, end)
+        == ids.filter(id => stretches[id].any(s => positions.all(at => s.start <= at < s.end)))
+      expect collection.members_copying_any_of(start, end)
+        == ids.filter(id => stretches[id].any(s => positions.any(at => s.start <= at < s.end)))
+    }
+  }
+}
