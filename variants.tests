@@ -7,29 +7,6 @@ import ./tests/helpers {
   near, odd_names, pangram, random_batch, reloaded, sample, unrelated,
 }
 
-test "a switch of reference can make a plain member divided, and a divided one plain" {
-  var collection = Collection.new(pangram)
-  lower = collection.add("the quick brown")
-  upper = collection.add("THE QUICK BROWN")
-  expect not collection.is_plain(lower) and collection.is_plain(upper)
-
-  collection.switch_reference(collection.read(upper))
-  expect collection.reference() == "THE QUICK BROWN".bytes
-  expect collection.is_plain(lower) and collection.pieces(upper) == [copied(0, 15)]
-  expect collection.read(lower) == "the quick brown".bytes
-  expect collection.members_copying(0, 15) == [upper]
-}
-
-test "members outlast a switch to an empty reference and back" {
-  var collection = Collection.new(pangram)
-  id = collection.add(pangram)
-  collection.switch_reference("")
-  expect collection.is_plain(id) and collection.read(id) == pangram.bytes
-  collection.switch_reference(pangram)
-  collection.switch_reference(copy collection.reference())
-  expect collection.pieces(id) == [copied(0, 43)]
-}
-
 // A step's number seeds the sequences or the reference that it makes from the current reference.
 type Step =
   | add_near(u8)
@@ -89,104 +66,6 @@ test "after any steps, it's as if each member had been added against the referen
   }
 
   expect_copiers(collection, reference, sequences)
-}
-
-test "a switch leaves an index, even if the last one was dropped" {
-  var collection = Collection.new("abc")
-  collection.drop_index()
-  collection.switch_reference(pangram)
-  expect collection.total_size() == 43 + (43 + 2)
-}
-
-// The sizes above are only counts, so this has the runtime measure the memory that's really held.
-test "50 MB of near-identical members are added, switched and read in 2 MB of memory" {
-  var rng = random.new(0)
-  reference = rng.bytes(50_000)
-  tasks.isolated(limits: tasks.Limits { memory: 2_000_000 }, () => {
-    var collection = Collection.new(reference)
-    for seed in 0..1000 { collection.add(near(u8(seed % 256), reference)) }
-    collection.switch_reference(near(1, reference))
-    for id in 0..1000 { expect collection.read(id) == near(u8(id % 256), reference) }
-  })
-}
-
-test "a name finds its member, before and after a switch" {
-  var collection = sample()
-  if each(false, true) { collection.switch_reference("a quick RED fox") }
-  expect collection.name(0) == "red" and collection.id_of("red") == 0
-  expect collection.name(1) is none
-  expect collection.name(2) == "blank" and collection.id_of("blank") == 2
-  for unknown in ["", "Red", "red ", "XYZ"] { expect collection.id_of(unknown) is none }
-  for bad in [-1, 3, Int.min_value(), Int.max_value()] {
-    expect collection.name(bad) fails :no_member(_)
-  }
-}
-
-test "names are compared byte for byte" {
-  var collection = Collection.new(pangram)
-  for name in odd_names { collection.add_named(name, "fox") }
-  for id, name in odd_names {
-    expect collection.id_of(name) == id and collection.name(id) == name
-  }
-}
-
-test "an empty name or one in use is refused, and not even the index is built" {
-  var collection = sample(), messages = List<Text>()
-  collection.drop_index()
-  expect collection.add_named("", "fox") fails :empty_name
-  expect collection.add_named("blank", "fox") fails :name_in_use(2)
-  expect collection.count() == 3 and collection.total_size() == 55
-
-  for name in ["", "red"] {
-    _ = collection.add_named(name, "") catch e { messages.push("{e}") }
-  }
-
-  expect messages == ["a name can't be empty", "member 0 already has that name"]
-}
-
-test "the sample saves as the README's layout says, and saving builds no index" {
-  var collection = sample()
-  collection.drop_index()
-  sequences = [copy "the quick RED fox jumps".bytes, copy "XYZ".bytes, []]
-  expect_saved(collection, pangram, sequences, ["red", none, "blank"])
-  expect collection.save().size == 166 and collection.total_size() == 55
-  expect Collection.new("").save().size == 32
-}
-
-test "the loaded sample answers as the saved one does without its index" {
-  loaded = reloaded(sample())
-  expect loaded.reference() == pangram.bytes and loaded.count() == 3 and loaded.total_size() == 55
-  expect loaded.pieces(0) == [copied(0, 10), literals("RED"), copied(15, 25)]
-  expect loaded.slice(0, 10, 17) == "RED fox".bytes
-  expect loaded.is_plain(1) and loaded.name(1) is none
-  expect loaded.pieces(2) == []
-  expect loaded.id_of("blank") == 2 and loaded.id_of("Red") is none
-  expect loaded.members_copying(4, 9) == [0]
-  expect loaded.name(3) fails :no_member(3)
-}
-
-test "a loaded collection refuses its names, and takes new ones" {
-  var loaded = reloaded(sample())
-  expect loaded.add_named("red", "the lazy fox") fails :name_in_use(0)
-  expect loaded.add_named("", "the lazy fox") fails :empty_name
-  expect loaded.total_size() == 55 and loaded.save() == sample().save()
-
-  expect loaded.add_named("Red", "the lazy fox") == 3
-  expect loaded.pieces(3) == [copied(31, 40), copied(16, 19)]
-  expect loaded.add_named("échantillon 7", "the lazy fox") == 4
-  again = reloaded(loaded)
-  expect again.id_of("Red") == 3 and again.id_of("échantillon 7") == 4
-}
-
-test "the saved bytes don't depend on earlier switches and loads" {
-  var loaded = reloaded(sample())
-  loaded.switch_reference("a quick RED fox")
-  expect loaded.id_of("red") == 0 and loaded.stored_size(0) == 19
-  expect loaded.read(0) == "the quick RED fox jumps".bytes
-  expect loaded.save() == sample("a quick RED fox").save()
-
-  loaded.switch_reference(pangram)
-  expect loaded.save() == sample().save()
 }
 
 test "a merge puts the other's members after mine, with their names, and leaves the other alone" {

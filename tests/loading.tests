@@ -1,10 +1,11 @@
-// What loading refuses. These go through the package's own `load`, which also checks the members.
+// What loading refuses, in which order, and in how much memory.
+
 import random
 import tasks
-import /tests/helpers { sample }
-import /variants { Collection, Piece }
-import ./model { divided_member, file, number, numbers, plain_member, sealed, sized }
-import ./samples { copied, literals, mutated }
+import variants { Collection, Piece }
+import /internal/model { divided_member, file, number, numbers, plain_member, sealed, sized }
+import /internal/samples { copied, literals, mutated }
+import ./helpers { sample }
 
 fn sample_bytes() -> List<u8> { sample().save() }
 
