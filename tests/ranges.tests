@@ -46,7 +46,7 @@ test "one change can hide the unchanged byte after it from both calls" {
 }
 
 // A byte that the reference has must be copied, one at a time.
-test "one N in the reference makes a member with a long run of them plain, and so unlisted" {
+test "one N at the end of a 100 KB reference makes a member with 12,500 Ns plain and unlisted" {
   genome = random_genome(seed: 0, size: 100_000)
   var collection = Collection.new(genome)
   id = collection.add(concat([genome[..87_500], List.filled(12_500, u8('N'))]))
