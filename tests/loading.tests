@@ -180,31 +180,39 @@ test "the limit is on the members' total length" {
   expect message == "the members' total length is over the limit of 25"
 }
 
-test "the limit is checked after the layout and the names, and before the reference is searched" {
+test "the refusal is the first that applies in the README's table" {
+  name = each("", "a")
+  outside = file(twice, 1, divided_member(name, twice, [copied(10, 18)]))
   late = divided_member("a", twice, [copied(9, 17)])
-  outside = divided_member("a", twice, [copied(10, 18)])
-  expect Collection.load(file(twice, 1, late), limit: 7) fails :over_limit(7)
-  expect Collection.load(file(twice, 1, outside), limit: 7) fails :damaged
-  expect Collection.load(file(twice, 2, late + late), limit: 7) fails :damaged
-}
+  repeated_name = file(twice, 2, late + late)
+  next_version = concat([outside[..8], number(2, 4), outside[12..]])
 
-test "a member that isn't stored as adding would store it is only damaged within the limit" {
-  pieces: List<List<Piece>> = [
-    [literals("XYZ")],
-    [copied(0, 9), literals("X"), literals("Y")],
-    [copied(0, 4), copied(4, 8)],
+  // These come before the limit.
+  for limit in [none, some(0), some(7), some(100)] {
+    expect Collection.load(next_version[1..], limit) fails :not_a_collection
+    expect Collection.load(next_version, limit) fails :unknown_version(2)
+    expect Collection.load(outside, limit) fails :damaged
+    expect Collection.load(repeated_name, limit) fails :damaged
+  }
+
+  // A member that isn't stored as adding would store it comes after. Each is given with its length.
+  wrongly_stored: List<(List<Piece>, Int)> = [
+    ([copied(9, 17)], 8),
+    ([literals("XYZ")], 3),
+    ([copied(0, 9), literals("X"), literals("Y")], 11),
+    ([copied(0, 4), copied(4, 8)], 8),
   ]
 
-  for wrong in pieces {
-    bytes = file(twice, 1, divided_member("", twice, wrong))
-    expect Collection.load(bytes, limit: 0) fails :over_limit(0)
-    expect Collection.load(bytes, limit: each(none, some(100))) fails :damaged
-  }
-}
+  for (pieces, length) in wrongly_stored {
+    bytes = file(twice, 1, divided_member(name, twice, pieces))
+    for limit in [0, length - 1] {
+      expect Collection.load(bytes, limit) fails :over_limit(limit)
+    }
 
-test "a copy that isn't all in the reference is damaged whatever the limit" {
-  bytes = file(twice, 1, divided_member("", twice, [copied(10, 18)]))
-  expect Collection.load(bytes, limit: each(none, some(0), some(100))) fails :damaged
+    for limit in [none, some(length), some(100)] {
+      expect Collection.load(bytes, limit) fails :damaged
+    }
+  }
 }
 
 test "a member of 100 MB is refused, loaded and saved in 2 MB of memory" {
