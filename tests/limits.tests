@@ -3,8 +3,8 @@
 import tasks
 import variants { Collection, NameProblem }
 import /internal/model
-import /internal/samples { random_genome }
-import ./helpers { indexed_mine, loaded_batch, loaded_mine, near, pangram, random_batch }
+import /internal/samples { copied, random_genome }
+import ./helpers { indexed_mine, loaded_batch, loaded_mine, near, pangram, random_batch, reloaded }
 
 fn expect_as_loaded(mine: Collection) {
   expect mine.total_size() == 55 and mine.save() == loaded_mine().save()
@@ -45,6 +45,27 @@ test "a switch is refused over the limit even if it would shrink the collection"
   mine.switch_reference_within("a quick RED fox", limit: each(37, Int.max_value()))
   unlimited.switch_reference("a quick RED fox")
   expect mine.save() == unlimited.save() and mine.save().size == 116
+}
+
+test "a switch to my own reference is refused over the limit, and only adds an index within it" {
+  var mine = loaded_mine()
+  expect mine.switch_reference_within(pangram, limit: 54) fails :over_limit(54)
+  expect_as_loaded(mine)
+
+  mine.switch_reference_within(pangram, limit: 55)
+  expect mine.save() == loaded_mine().save() and mine.save().size == 134
+  expect mine.total_size() == 100
+}
+
+test "with no members, a switch's limit is on the new reference alone" {
+  (reference, total, saved_size) = each(("abc", 6, 35), ("", 0, 32))
+  limit = reference.size
+  var empty = reloaded(Collection.new(pangram))
+  expect empty.switch_reference_within(reference, limit - 1) fails :over_limit(limit - 1)
+  expect_same(empty, Collection.new(pangram))
+
+  empty.switch_reference_within(reference, limit)
+  expect empty.total_size() == total and empty.save().size == saved_size
 }
 
 test "a refused switch keeps my index" {
@@ -94,6 +115,31 @@ test "merging a collection with no members is refused if mine is already over th
   expect_as_loaded(mine)
 }
 
+test "a collection with no names can be merged into itself within a limit" {
+  var unnamed = Collection.new(pangram)
+  unnamed.add("the lazy fox")
+  unnamed.add("XYZ")
+  var mine = reloaded(unnamed)
+  expect mine.merge_within(mine, limit: 56) fails :over_limit(56)
+  expect mine.total_size() == 50 and mine.save() == unnamed.save()
+
+  expect mine.merge_within(mine, limit: 57) == 2
+  expect mine.total_size() == 57 and mine.save().size == 177
+  expect mine.members_copying(16, 19) == [0, 2]
+}
+
+test "merged empty members take no room, and leave an index if they're from another reference" {
+  (reference, total) = each((pangram, 55), ("", 100))
+  var mine = loaded_mine(), batch = Collection.new(reference)
+  batch.add_named("blank", "")
+  batch.add("")
+  expect mine.merge_within(reloaded(batch), limit: 54) fails :over_limit(54)
+  expect_as_loaded(mine)
+
+  expect mine.merge_within(reloaded(batch), limit: 55) == 2 and mine.id_of("blank") == 2
+  expect mine.save().size == 193 and mine.total_size() == total
+}
+
 test "a merged member counts for the room that it would take in mine" {
   var mine = loaded_mine()
   batch = loud_batch("loud")
@@ -103,9 +149,21 @@ test "a merged member counts for the room that it would take in mine" {
   expect mine.merge_within(batch, limit: 67) == 2 and mine.stored_size(2) == 12
 }
 
+test "a merged member that's smaller in mine needs only that much room" {
+  var mine = loaded_mine(), batch = Collection.new("")
+  batch.add_named("all", pangram)
+  expect batch.stored_size(0) == 43
+  expect mine.merge_within(reloaded(batch), limit: 56) fails :over_limit(56)
+  expect_as_loaded(mine)
+
+  expect mine.merge_within(reloaded(batch), limit: 57) == 2 and mine.save().size == 166
+  expect mine.pieces(2) == [copied(0, 43)] and mine.members_copying(0, 43) == [2]
+}
+
 test "a merge that's over the limit and has a name in use is refused for the name" {
   var mine = loaded_mine()
   expect mine.merge_within(loud_batch("red"), limit: 0) fails :name_in_use(0)
+  expect mine.merge_within(mine, limit: 0) fails :name_in_use(0)
   expect_as_loaded(mine)
 }
 

@@ -3,7 +3,7 @@
 import random
 import variants { Collection }
 import /internal/samples { copied, mutated, random_genome, repetitive }
-import ./helpers { expect_copiers, pangram }
+import ./helpers { expect_copiers, loaded_mine, pangram }
 
 test "it says who copies all of a range, and who copies any of it" {
   var collection = Collection.new(pangram)
@@ -96,4 +96,14 @@ test "every range has the copiers that the model gives it" (seed: u32) {
   var collection = Collection.new(reference)
   for sequence in sequences { collection.add(sequence) }
   expect_copiers(collection, reference, sequences)
+}
+
+test "a range may reach the reference's end, and a refusal says where that is" {
+  mine = loaded_mine()
+  expect mine.members_copying(43, 43).is_empty() and mine.members_copying_any_of(43, 43).is_empty()
+
+  var messages = List<Text>()
+  _ = mine.members_copying(40, 44) catch e { messages.push("{e}") }
+  _ = mine.members_copying_any_of(40, 44) catch e { messages.push("{e}") }
+  expect messages == ["40..44 isn't a range within 0..43", "40..44 isn't a range within 0..43"]
 }

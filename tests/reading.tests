@@ -3,7 +3,7 @@
 import random
 import variants { Collection }
 import /internal/samples { copied, literals, mutated, repetitive }
-import ./helpers { expect_member, expect_saved, pangram }
+import ./helpers { expect_member, expect_saved, loaded_mine, pangram }
 
 test "a member is kept as copies and literals, and reads back" {
   var collection = Collection.new(pangram)
@@ -100,4 +100,12 @@ test "a refusal says what was asked for" {
   _ = collection.slice(id, 2, 9) catch e { messages.push("{e}") }
   expect messages
     == ["no member has the id 7", "position 5 isn't in 0..5", "2..9 isn't a range within 0..5"]
+}
+
+test "a bad id is refused before a bad range or position" {
+  mine = loaded_mine()
+  var messages = List<Text>()
+  _ = mine.slice(2, 5, 3) catch e { messages.push("{e}") }
+  _ = mine.at(-1, -1) catch e { messages.push("{e}") }
+  expect messages == ["no member has the id 2", "no member has the id -1"]
 }

@@ -1,5 +1,6 @@
 // Saving a collection, and getting it back. What `load` refuses is in loading.tests.
 
+import codec
 import variants { Collection }
 import /internal/samples { copied, literals }
 import ./helpers { expect_saved, pangram, reloaded, sample }
@@ -11,6 +12,27 @@ test "the sample saves as the README's layout says, and saving builds no index" 
   expect_saved(collection, pangram, sequences, ["red", none, "blank"])
   expect collection.save().size == 166 and collection.total_size() == 55
   expect Collection.new("").save().size == 32
+}
+
+test "a small collection saves as exactly these bytes, and they load as it" {
+  hex = concat([
+    "89 56 41 52 49 41 4e 54  00 00 00 01",         // The mark and the version.
+    "00 00 00 00 00 00 00 04  61 62 63 64",         // The reference.
+    "00 00 00 00 00 00 00 02",                      // The number of members.
+    "00 00 00 00 00 00 00 01  6e  01",              // The first is named n, and is divided.
+    "00 00 00 00 00 00 00 02  01 04 05  01 00 04",  // Its two pieces' ends and sources.
+    "00 00 00 00 00 00 00 01  58",                  // Its literal.
+    "00 00 00 00 00 00 00 00  00",                  // The second has no name, and is plain.
+    "00 00 00 00 00 00 00 01  58",                  // Its byte.
+    "ef 1d 9b 17",                                  // The checksum.
+  ])
+  bytes = codec.from_hex(hex.replace(" ", "")) else panic("those are pairs of hex digits")
+
+  var collection = Collection.new("abcd")
+  collection.add_named("n", "abcdX")
+  collection.add("X")
+  expect collection.save() == bytes and bytes.size == 87
+  expect_saved(Collection.load(bytes), "abcd", [copy "abcdX".bytes, copy "X".bytes], ["n", none])
 }
 
 test "the loaded sample answers as the saved one does without its index" {
