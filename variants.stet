@@ -5,6 +5,8 @@
 
 pub module
 
+part internal/proofs/loading, internal/proofs/totals
+
 import ./internal/division
 import ./internal/index { Index, Reference }
 import ./internal/layout { saved_bytes }
@@ -666,37 +668,4 @@ fn would_fit(members: [Member], index: Index, room: Int) -> Bool {
   }
 
   left >= 0
-}
-
-spec fn Collection.contents(self) -> Contents {
-  Contents { reference: @reference, members: @members, names: @names }
-}
-
-// Whether the contents have this collection's sequences, each stored as the rules say.
-spec fn Collection.is_held_in(self, contents: Contents) -> Bool {
-  members = contents.members
-  members.map(member => member.sequence()) == @added()
-    and members.sum(member => member.sequence().size) == @added().sum(sequence => sequence.size)
-    and every member in members {
-      member.is_against(contents.reference) and member.stored_size() <= member.sequence().size
-    }
-}
-
-proof fn like_contents_hold(collection: Collection, contents: Contents) {
-  claim if contents.is_like(collection.contents()) { collection.is_held_in(contents) }
-}
-
-// Members are stored as the rules say, so their sizes add up to the rules' total.
-proof fn size_is_total(collection: Collection) {
-  claim collection.size_without_index() == total_if_stored(collection.reference, collection.added())
-}
-
-// More members add just their own sizes to the total, so they never make it smaller.
-proof fn totals_add_up(reference: [u8], sequences: [[u8]], more: [Member]) {
-  require fits(reference) and every sequence in sequences { fits(sequence) }
-  require every member in more { fits(member.sequence()) }
-  claim total_if_stored(reference, sequences + more.map(member => member.sequence()))
-    == total_if_stored(reference, sequences)
-      + more.sum(member => size_if_stored(reference, member.sequence()))
-  claim more.sum(member => size_if_stored(reference, member.sequence())) >= 0
 }
