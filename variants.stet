@@ -12,6 +12,7 @@ import ./internal/index { Index, Reference }
 import ./internal/layout { saved_bytes }
 import ./internal/member { Member }
 import ./internal/names { Names }
+import ./internal/room { room_after }
 import ./internal/rules {
   fits, greedy_pieces, is_first_shared, is_index_size, items_of, size_if_divided, size_if_stored,
   total_if_stored,
@@ -258,23 +259,32 @@ pub fn Collection.merge_within(edit self, other: Collection, limit: Int) -> igno
   claim terminates
 
   if @names.first_shared(other.names) is some(id) { fail NameProblem.name_in_use(id) }
+  if not @prepare_merge(other, limit) { fail SizeProblem.over_limit(limit) }
+  @merge(other)
+}
+
+// Returns whether a merge would be within the limit. If so, any index that was built to measure the
+// other's members is kept for adding them. If not, nothing changes.
+fn Collection.prepare_merge(edit self, other: Collection, limit: Int) -> Bool {
+  claim result == (total_if_stored(old @reference, (old self).added() + other.added()) <= limit)
 
   proof size_is_total(self)
   proof size_is_total(other)
   proof totals_add_up(@reference, @added(), other.members)
-  left = room_after(@members, room: limit) else fail SizeProblem.over_limit(limit)
+  left = room_after(@members, :stored_size, limit) else return false
   room = left - @reference.size
+
+  // `merge` builds no index in these two cases, so this mustn't leave one. With the same reference
+  // it copies the members as they're stored, and with no members it changes nothing.
   if other.reference == @reference or other.members.is_empty() {
-    if room_after(other.members, room) is none { fail SizeProblem.over_limit(limit) }
-  } else if @index is some(index) {
-    if not would_fit(other.members, index, room) { fail SizeProblem.over_limit(limit) }
-  } else {
-    index = Index.new(@reference)
-    if not would_fit(other.members, index, room) { fail SizeProblem.over_limit(limit) }
-    @index = index  // Only now, since a refusal mustn't leave one.
+    return room_after(other.members, :stored_size, room) is not none
   }
 
-  @merge(other)
+  had_index = @index is not none
+  index = @index.take() else Index.new(@reference)
+  has_room = room_after(other.members, :size_against(index), room) is not none
+  if had_index or has_room { @index = index }
+  has_room
 }
 
 // Stores every member again, as if it had been added against the new reference. Ids and names
@@ -309,7 +319,10 @@ pub fn Collection.switch_reference_within(edit self, reference: [u8], limit: Int
 
   // Any index that's here stays until the switch is sure, since a refusal has to leave it.
   index = Index.new(Frozen.of(copy reference))
-  if not would_fit(@members, index, room: limit - reference.size) { fail :over_limit(limit) }
+  if room_after(@members, :size_against(index), limit - reference.size) is none {
+    fail :over_limit(limit)
+  }
+
   @switch_to(index)
 }
 
@@ -392,7 +405,7 @@ pub fn Collection.load(bytes: [u8], limit: Int? = none) -> Collection fails Load
     like_contents_hold(other, contents)
   }
 
-  if limit is some(most) and is_over(members, most) { fail :over_limit(most) }
+  if limit is some(most) and room_after(members, :length, most) is none { fail :over_limit(most) }
 
   // As when a collection is made afresh, an index is only built if there's a member.
   if not members.is_empty() {
@@ -624,48 +637,4 @@ fn Collection.member(self, id: Int) -> read Member fails Problem {
 
 fn check_range(start: Int, end: Int, length: Size) fails Problem {
   if not 0 <= start <= end <= length { fail :bad_range(BadRange { start, end, length }) }
-}
-
-// Whether the members' total length is over the limit. It counts down, since the total may not fit.
-fn is_over(members: [Member], limit: Int) -> Bool {
-  claim result == (members.sum(member => member.sequence().size) > limit)
-
-  var left = limit
-  for member in members {
-    if left < member.length() { return true }
-    left -= member.length()
-  }
-
-  left < 0
-}
-
-// Returns what's left of the room after the members as they're stored, or none if they don't fit.
-fn room_after(members: [Member], room: Int) -> Int? {
-  spec rest = room - members.sum(member => member.stored_size())
-  claim if result is some(left) { left == rest and rest >= 0 } else { rest < 0 }
-
-  var left = room
-  for member in members {
-    if left < member.stored_size() { return none }
-    left -= member.stored_size()
-  }
-
-  if left < 0 { none } else { left }
-}
-
-// Whether the members would fit in this room if they were stored against the index's reference.
-// It keeps none of them, since their bookkeeping alone could take many times the room.
-fn would_fit(members: [Member], index: Index, room: Int) -> Bool {
-  proved require every member in members { fits(member.sequence()) }
-  claim result
-    == (members.sum(member => size_if_stored(index.reference, member.sequence())) <= room)
-
-  var left = room
-  for member in members {
-    size = member.size_against(index)
-    if left < size { return false }
-    left -= size
-  }
-
-  left >= 0
 }
