@@ -91,12 +91,16 @@ pub spec fn Collection.given_names(self) -> [Text?] { @names.by_id }
 // The bytes that the README's layout gives for the collection.
 pub spec fn Collection.bytes(self) -> [u8] { saved_bytes(@reference, @added(), @given_names()) }
 
-// Whether the members' total length is at most the limit, if there is one.
-pub spec fn Collection.is_within(self, limit: Int?) -> Bool {
+// Whether the members' total length is at most `load`'s limit, if there is one.
+pub spec fn Collection.is_total_length_within(self, limit: Int?) -> Bool {
   if limit is some(most) { @added().sum(sequence => sequence.size) <= most }
 }
 
-// The bytes of data that the reference and the members hold.
+// An older name for that, which is kept because callers' claims may use it.
+pub spec fn Collection.is_within(self, limit: Int?) -> Bool { @is_total_length_within(limit) }
+
+// The bytes of data that the reference and the members hold, which is what the limit on a switch or
+// a merge counts.
 pub spec fn Collection.size_without_index(self) -> Int {
   @reference.size + @members.sum(member => member.stored_size())
 }
@@ -361,13 +365,13 @@ pub fn Collection.save(self) -> List<u8> {
 // A few bytes can describe enormous members, so the limit, if any, is on their total length.
 pub fn Collection.load(bytes: [u8], limit: Int? = none) -> Collection fails LoadProblem {
   claim if succeeds {
-    result.bytes() == bytes and result.is_within(limit) and result.index is none
+    result.bytes() == bytes and result.is_total_length_within(limit) and result.index is none
   }
 
   // Whatever was saved loads as the same collection, unless it's over the limit.
   claim every other: Collection {
     if bytes == other.bytes() {
-      if other.is_within(limit) {
+      if other.is_total_length_within(limit) {
         succeeds
           and result.reference == other.reference
           and result.added() == other.added()
