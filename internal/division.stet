@@ -21,7 +21,9 @@ pub type Division {
   pub readonly ends: Numbers = Numbers.new(),
   pub readonly sources: Numbers = Numbers.new(),
   pub readonly literals: List<u8> = [],
-  // These two take no room.
+  // These two are only for proofs, and take no room. `sequence` is the bytes that were divided.
+  // `pushed` is the pieces that `push_copy` and `push_literals` added, in order. The tables encode
+  // them, but this is the form that the rules use, so claims can compare it with `greedy_pieces`.
   pub readonly sequence: ProofOnly<List<u8>> = proof_only([]),
   pub readonly pushed: ProofOnly<List<Piece>> = proof_only([]),
 }
@@ -34,6 +36,8 @@ pub type Division {
   claim @ends.values() == ends_of(@pushed) and @sources.values() == sources_of(@reference, @pushed)
   claim @literals.size == literal_count(@pushed) and @literals == literals_of(@pushed)
 
+// Whether row i of the tables encodes this piece: a copy of that stretch, or that run of literals.
+// This ties the tables to `pushed`, and so says how the sequence is divided.
 spec fn Division.holds(self, i: Int, piece: Piece) -> Bool {
   require 0 <= i < @ends.size() == @sources.size()
 
@@ -44,7 +48,8 @@ spec fn Division.holds(self, i: Int, piece: Piece) -> Bool {
   }
 }
 
-// Whether a piece's part of the sequence is what's found at its source.
+// Whether a piece's part of the sequence is what's found at its source. This ties the tables to
+// `sequence`, and so says that reading gives the right bytes, however they're divided.
 spec fn Division.spells(self, piece: Int) -> Bool {
   require 0 <= piece < @ends.size() == @sources.size()
 
@@ -234,7 +239,7 @@ fn Division.is_first_piece(self, piece: Int, index: Index, text: [u8]) -> Bool {
   claim never panics
 
   (source, size) = (@sources.at(piece), @bytes_of(piece).size)
-  if source >= @reference.size { return index.count_absent(text) == size }
+  if not @is_copy(source) { return index.count_absent(text) == size }
   index.best_start(text) == source and @reference[source..].common_prefix(text).size == size
 }
 
@@ -327,7 +332,7 @@ pub fn Division.pieces(self) -> List<Piece> {
   List.filled_by(@ends.size(), piece => {
     start = @sources.at(piece)
     bytes = @bytes_of(piece)
-    if start < @reference.size {
+    if @is_copy(start) {
       Piece.copied(Stretch { start, end: start + bytes.size })
     } else {
       Piece.literals(copy bytes)
@@ -371,6 +376,9 @@ fn Division.start_of(self, piece: Int) -> Size {
   if piece == 0 { 0 } else { @ends.at(piece - 1) }
 }
 
+// Whether the piece with this source is copied from the reference. If not, it's a run of literals.
+inline fn Division.is_copy(self, source: Size) -> Bool { source < @reference.size }
+
 fn Division.source_end(self, piece: Int) -> Int {
   require 0 <= piece < @ends.size()
   claim never panics
@@ -384,7 +392,7 @@ fn Division.bytes_of(self, piece: Int) -> [u8] {
 
   source = @sources.at(piece)
   size = @ends.at(piece) - @start_of(piece)
-  if source < @reference.size {
+  if @is_copy(source) {
     @reference[source..source + size]
   } else {
     @literals[source - @reference.size..source - @reference.size + size]
