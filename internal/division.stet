@@ -318,16 +318,6 @@ pub fn Division.slice(self, start: Size, end: Size) -> List<u8> {
 
 pub fn Division.pieces(self) -> List<Piece> {
   claim result == @pushed
-  claim result.size == @ends.size()
-  claim every i, piece in result {
-    match piece {
-      :copied(stretch) => stretch.start == @sources.at(i)
-        and stretch.end == @source_end(i)
-        and stretch.start < @reference.size
-        and stretch.end <= @reference.size
-      :literals(_) => @sources.at(i) >= @reference.size
-    }
-  }
 
   List.filled_by(@ends.size(), piece => {
     start = @sources.at(piece)

@@ -3,7 +3,7 @@
 part proofs/search
 
 import ./minima { Minima }
-import ./rules { is_best_start, is_index_size, match_size, table_size }
+import ./rules { is_best_start, is_index_size, match_size }
 import ./suffixes { is_suffix_order }
 
 // The bytes of a reference, which its index and all that's divided against it share.

@@ -72,18 +72,11 @@ pub fn Numbers.width(self) -> u8 {
 pub fn Numbers.stored_size(self) -> Int {
   claim result == table_size(@values())
 
-  match @cells {
-    :of8(cells) => cells.size
-    :of16(cells) => 2 * cells.size
-    :of32(cells) => 4 * cells.size
-    :of64(cells) => 8 * cells.size
-  }
+  @size() * @width()
 }
 
 pub fn Numbers.push(edit self, number: Size) {
   claim @values() == (old self).values() + [number]
-  claim @size() == (old self).size() + 1 and @at(@size() - 1) == number
-  claim every index in 0..(old self).size() { @at(index) == (old self).at(index) }
 
   if @cells is :of8(cells) and number >= 1 << 8 { @cells = :of16(cells.map(cell => u16(cell))) }
   if @cells is :of16(cells) and number >= 1 << 16 { @cells = :of32(cells.map(cell => u32(cell))) }

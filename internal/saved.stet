@@ -92,8 +92,12 @@ pub fn write(reference: [u8], members: [Member], names: Names) -> List<u8> {
         + range_list(0, id)
           .sum(done => members[done].stored_size() + (names.by_id[done]?.size else 0) + 27)
 
+    spec before = out.size
     put_sized(edit out, names.by_id[id] else "")
     put_member(edit out, member)
+
+    // Without this step, the bound on the size takes a long search.
+    prove out.size <= before + members[id].stored_size() + (names.by_id[id]?.size else 0) + 27
   }
 
   out.put_be32(crc.crc32(0, out))
