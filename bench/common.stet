@@ -1,4 +1,4 @@
-// What the full-size checks share.
+// The inputs, checks and timers that the programs in test/ and bench/ share.
 import random
 
 pub const changes = 100
@@ -23,4 +23,21 @@ pub fn variant(original: [u8], id: Int, alphabet: [u8]) -> List<u8> {
 
 pub fn check(holds: Bool, rule: Str) {
   if not holds { panic("broken: {rule}") }
+}
+
+pub fn time_of<E>(work: fn() fails E) -> Duration fails E {
+  start = Clock.monotonic()
+  work()
+  Clock.monotonic() - start
+}
+
+pub fn print_time<E>(job: Str, work: fn() fails E) fails E {
+  Console.print("{job}: {time_of(work)}")
+}
+
+// The least time that any of several tries reports, so that a busy machine doesn't matter.
+pub fn best_time<E>(tries: Int, timed_try: fn() -> Duration fails E) -> Duration fails E {
+  var best = timed_try()
+  for _ in 1..tries { best = min(best, timed_try()) }
+  best
 }

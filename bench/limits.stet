@@ -2,7 +2,7 @@
 import random
 import tasks
 import variants { Collection, SizeProblem }
-import ./common { check, random_sequence, variant }
+import ./common { check, print_time, random_sequence, variant }
 
 const member_count = 2000
 const limit = 20_000_000
@@ -12,10 +12,10 @@ fn check_refusals(edit genomes: Collection) {
   before = genomes.save()
   lower_case = genomes.reference().lower_ascii()
   var empty = Collection.new(""), refusals = 0
-  start = Clock.monotonic()
-  genomes.switch_reference_within(lower_case, limit) catch _ { refusals += 1 }
-  _ = empty.merge_within(genomes, limit) catch SizeProblem(_) { refusals += 1 }
-  Console.print("refuse a switch and a merge: {Clock.monotonic() - start}")
+  print_time("refuse a switch and a merge", () => {
+    genomes.switch_reference_within(lower_case, limit) catch _ { refusals += 1 }
+    _ = empty.merge_within(genomes, limit) catch SizeProblem(_) { refusals += 1 }
+  })
 
   check(refusals == 2, "a switch and a merge that are over the limit are refused")
   check(genomes.save() == before, "a refused switch changes nothing")
@@ -30,9 +30,9 @@ fn main() {
     for id in 0..member_count { genomes.add(variant(genome, id, "ACGT")) }
     check_refusals(edit genomes)
 
-    start = Clock.monotonic()
-    genomes.switch_reference_within(genomes.read(0), limit)
-    Console.print("switch within the limit: {Clock.monotonic() - start}")
+    print_time("switch within the limit", () => {
+      genomes.switch_reference_within(genomes.read(0), limit)
+    })
 
     check(genomes.reference() == variant(genome, 0, "ACGT"), "a switch within the limit is made")
     for id in 0..member_count {

@@ -2,7 +2,7 @@
 // The bound on its time is only for an optimized native build.
 import random
 import variants { Collection }
-import ./common { check, random_sequence, variant }
+import ./common { best_time, check, random_sequence, time_of, variant }
 
 const batch_size = 2000
 const alphabet = "ACGTN"
@@ -16,17 +16,12 @@ fn loaded_genomes(reference: [u8], genome: [u8], first_id: Int) -> Collection {
   Collection.load(collection.save())
 }
 
-// Takes the best of several tries, each on a fresh copy, so that a busy machine doesn't matter.
-fn best_time<E>(collection: Collection, change: fn(edit Collection) fails E) -> Duration fails E {
-  var best = 1h
-  for _ in 0..5 {
+// Each try changes a fresh copy, and the copying isn't timed.
+fn time_change<E>(collection: Collection, change: fn(edit Collection) fails E) -> Duration fails E {
+  best_time(tries: 5, () => {
     var fresh = copy collection
-    start = Clock.monotonic()
-    change(edit fresh)
-    best = min(best, Clock.monotonic() - start)
-  }
-
-  best
+    time_of(() => change(edit fresh))
+  })
 }
 
 fn add_one_by_one(edit mine: Collection, batch: Collection) {
@@ -58,12 +53,12 @@ fn main() {
   bytes = checked_merge(mine, foreign, genome).save()
   check(bytes == merged.save(), "the batch's reference makes no difference to what's saved")
 
-  merging = best_time(mine, fresh => { fresh.merge(batch) })
-  adding = best_time(mine, fresh => add_one_by_one(edit fresh, batch))
+  merging = time_change(mine, fresh => { fresh.merge(batch) })
+  adding = time_change(mine, fresh => add_one_by_one(edit fresh, batch))
   Console.print("merge: {merging}")
   Console.print("read and add one by one: {adding}")
   Console.print(
-    "merge from another reference: {best_time(mine, fresh => { fresh.merge(foreign) })}"
+    "merge from another reference: {time_change(mine, fresh => { fresh.merge(foreign) })}"
   )
   check(merging * 10 < adding, "merging takes under a tenth of the time of reading and adding")
 }

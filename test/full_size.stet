@@ -3,7 +3,7 @@
 import crc
 import random
 import variants { Collection }
-import /bench/common { changes, check, random_sequence, variant }
+import /bench/common { best_time, changes, check, print_time, random_sequence, time_of, variant }
 
 const reference_size = 1_000_000
 const member_count = 2000
@@ -23,12 +23,6 @@ fn device_dump(edit rng: random.Rng) -> List<u8> {
 
   dump.truncate(reference_size)
   dump
-}
-
-fn timed<E>(job: Str, work: fn() fails E) fails E {
-  start = Clock.monotonic()
-  work()
-  Console.print("  {job}: {Clock.monotonic() - start}")
 }
 
 // Checks a member's pieces by searching the reference itself, with no index.
@@ -69,23 +63,18 @@ fn check_members(collection: Collection, original: [u8], alphabet: [u8]) {
   }
 }
 
-// The best of several tries, so that a busy machine doesn't matter. Each is long enough to measure.
-fn best_time<E>(work: fn() fails E) -> Duration fails E {
-  var best = 1h
-  for _ in 0..10 {
-    start = Clock.monotonic()
-    for _ in 0..200 { work() }
-    best = min(best, Clock.monotonic() - start)
-  }
-
-  best
+// One call would be too quick to measure.
+fn time_200_calls<E>(call: fn() fails E) -> Duration fails E {
+  best_time(tries: 10, () => time_of(() => {
+    for _ in 0..200 { call() }
+  }))
 }
 
 // Unpacking the member, or all of it up to the slice, would take about as long as reading it whole.
 fn check_direct_access(collection: Collection, id: Int, times_faster: Int) {
   end = collection.length(id)
-  whole = best_time(() => check(collection.read(id).size == end, "a member has its length"))
-  parts = best_time(() => {
+  whole = time_200_calls(() => check(collection.read(id).size == end, "a member has its length"))
+  parts = time_200_calls(() => {
     slice = collection.slice(id, end - slice_size, end)
     check(slice.last() == collection.at(id, end - 1), "a slice and a position agree")
   })
@@ -109,14 +98,14 @@ fn check_index_is_reused(reference: [u8]) {
   start = Clock.monotonic()
   collection.add(reference[..slice_size])
   first = Clock.monotonic() - start
-  later = best_time(() => { collection.add(reference[..slice_size]) })
+  later = time_200_calls(() => { collection.add(reference[..slice_size]) })
   check(later < first, "adding doesn't build the index again")
 }
 
 fn check_saved(collection: Collection, original: [u8], alphabet: [u8]) {
   var bytes = List<u8>(), loaded = Collection.new("")
-  timed("save", () => { bytes = collection.save() })
-  timed("load {bytes.size} bytes", () => { loaded = Collection.load(bytes) })
+  print_time("save", () => { bytes = collection.save() })
+  print_time("load {bytes.size} bytes", () => { loaded = Collection.load(bytes) })
 
   var bound = original.size + 64
   for id in 0..member_count {
@@ -137,8 +126,8 @@ fn check_names_are_not_scanned() {
   var few = Collection.new(""), many = Collection.new("")
   few.add_named("s50000", "")
   for id in 0..100_000 { many.add_named("s{id}", "") }
-  among_few = best_time(() => check(few.id_of("s{50_000}") == 0, "a name is found"))
-  among_many = best_time(() => check(many.id_of("s{50_000}") == 50_000, "a name is found"))
+  among_few = time_200_calls(() => check(few.id_of("s{50_000}") == 0, "a name is found"))
+  among_many = time_200_calls(() => check(many.id_of("s{50_000}") == 50_000, "a name is found"))
   check(among_many < among_few * 100, "finding a name doesn't scan the members")
 }
 
@@ -169,7 +158,7 @@ fn check_longest_member() {
 fn run(title: Str, original: [u8], alphabet: [u8]) {
   Console.print("{member_count} {title} of {reference_size} bytes, with {changes} changes each")
   var collection = Collection.new(original), rng = random.new(0)
-  timed("make and add them", () => {
+  print_time("make and add them", () => {
     for id in 0..member_count {
       collection.add_named("s{id}", variant(original, id, alphabet))
     }
@@ -186,7 +175,7 @@ fn run(title: Str, original: [u8], alphabet: [u8]) {
   check(4 * reference_size < index_size <= 4 * reference_size * 16 / 15, "the index's size")
 
   check_direct_access(collection, 1, times_faster: 10)
-  timed("read a million slices of {slice_size} bytes", () => {
+  print_time("read a million slices of {slice_size} bytes", () => {
     for _ in 0..1_000_000 {
       start = rng.below(reference_size / 2)
       slice = collection.slice(rng.below(member_count), start, start + slice_size)
@@ -194,7 +183,7 @@ fn run(title: Str, original: [u8], alphabet: [u8]) {
     }
   })
 
-  timed("ask who copies 100 ranges", () => {
+  print_time("ask who copies 100 ranges", () => {
     for _ in 0..100 {
       start = rng.below(reference_size - 1000)
       whole = collection.members_copying(start, start + 1000)
@@ -202,11 +191,11 @@ fn run(title: Str, original: [u8], alphabet: [u8]) {
     }
   })
 
-  timed("switch reference", () => collection.switch_reference(variant(original, 0, alphabet)))
+  print_time("switch reference", () => collection.switch_reference(variant(original, 0, alphabet)))
   check_members(collection, original, alphabet)
 
   unrelated = rng.bytes(reference_size)
-  timed("add an unrelated sequence", () => { collection.add(unrelated) })
+  print_time("add an unrelated sequence", () => { collection.add(unrelated) })
   check(collection.is_plain(member_count), "an unrelated sequence is stored plainly")
   check(collection.read(member_count) == unrelated, "a plain member reads back")
   check_direct_access(collection, member_count, times_faster: 10)
