@@ -171,7 +171,7 @@ They assume nothing about this package's own functions. They rely on the claims 
 ## What's only tested
 - A slice or a position is read without unpacking the rest. test/full_size.stet checks that it takes under a tenth of the time that a whole member does, whether that's divided or plain, and under a hundredth for a member of 50,000 pieces.
 - Members really share the reference, and a switch unpacks one at a time. A test adds, switches and reads 50 MB of members under a memory limit of 2 MB.
-- A later `add` uses the index that's there. test/full_size.stet checks that 200 of them take less time than the first.
+- A later `add` uses the index that's there. test/lookups.stet checks that 200 of them take less time than the first.
 - Saving and loading unpack no whole member. A test refuses, loads and saves one of 100 MB under a memory limit of 2 MB.
 - A false count reserves no room. A test gives each count in the layout five false values, under a memory limit of 1 MB.
 - In an optimized native build, loading takes at most twice as long as making the collection afresh. test/load_time.sh checks that for each row of the table of times.
@@ -180,7 +180,7 @@ They assume nothing about this package's own functions. They rely on the claims 
 - A switch or a merge is refused before the room is taken. Tests refuse 50 MB of members under a memory limit of 2 MB, and a merge of 20,000 tiny ones under 1 MB. test/limits.sh refuses 2 GB under 100 MB.
 - A switch or a merge that's within its limit leaves an index just when it would with no limit.
 - A merge leaves the other collection unchanged, and later changes to one don't reach the other. Stet's ownership rules ensure that, so it has tests and no claim.
-- Finding a name doesn't scan the members. test/full_size.stet times it among 100,000.
+- Finding a name doesn't scan the members. test/lookups.stet times it among 100,000.
 - Which refusal is given for bytes that have the right checksum, and break a rule, when there's a limit.
 - The wording of each refusal's message.
 - The exact length of the saved bytes, within the bound above.

@@ -41,3 +41,10 @@ pub fn best_time<E>(tries: Int, timed_try: fn() -> Duration fails E) -> Duration
   for _ in 1..tries { best = min(best, timed_try()) }
   best
 }
+
+// This is for a call that's too quick to be measured alone.
+pub fn time_200_calls<E>(call: fn() fails E) -> Duration fails E {
+  best_time(tries: 10, () => time_of(() => {
+    for _ in 0..200 { call() }
+  }))
+}

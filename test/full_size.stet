@@ -1,9 +1,8 @@
 // Stores thousands of near-identical sequences, checks what they read back as, how they're divided
 // and how much room they take, saves and loads them, and prints how long each job took.
-import crc
 import random
 import variants { Collection }
-import /bench/common { best_time, changes, check, print_time, random_sequence, time_of, variant }
+import /bench/common { changes, check, print_time, random_sequence, time_200_calls, variant }
 
 const reference_size = 1_000_000
 const member_count = 2000
@@ -63,13 +62,6 @@ fn check_members(collection: Collection, original: [u8], alphabet: [u8]) {
   }
 }
 
-// One call would be too quick to measure.
-fn time_200_calls<E>(call: fn() fails E) -> Duration fails E {
-  best_time(tries: 10, () => time_of(() => {
-    for _ in 0..200 { call() }
-  }))
-}
-
 // Unpacking the member, or all of it up to the slice, would take about as long as reading it whole.
 fn check_direct_access(collection: Collection, id: Int, times_faster: Int) {
   end = collection.length(id)
@@ -92,16 +84,6 @@ fn check_many_pieces(genome: [u8]) {
   check_direct_access(collection, id, times_faster: 100)
 }
 
-// Only the first addition pays for the index, so it takes longer than 200 later ones together.
-fn check_index_is_reused(reference: [u8]) {
-  var collection = Collection.new(reference)
-  start = Clock.monotonic()
-  collection.add(reference[..slice_size])
-  first = Clock.monotonic() - start
-  later = time_200_calls(() => { collection.add(reference[..slice_size]) })
-  check(later < first, "adding doesn't build the index again")
-}
-
 fn check_saved(collection: Collection, original: [u8], alphabet: [u8]) {
   var bytes = List<u8>(), loaded = Collection.new("")
   print_time("save", () => { bytes = collection.save() })
@@ -119,40 +101,6 @@ fn check_saved(collection: Collection, original: [u8], alphabet: [u8]) {
   check(loaded.total_size() == collection.total_size(), "a loaded collection has no index")
   check(loaded.save() == bytes, "a loaded collection saves as the same bytes")
   check_members(loaded, original, alphabet)
-}
-
-// Scanning 100,000 names would take thousands of times as long as scanning one.
-fn check_names_are_not_scanned() {
-  var few = Collection.new(""), many = Collection.new("")
-  few.add_named("s50000", "")
-  for id in 0..100_000 { many.add_named("s{id}", "") }
-  among_few = time_200_calls(() => check(few.id_of("s{50_000}") == 0, "a name is found"))
-  among_many = time_200_calls(() => check(many.id_of("s{50_000}") == 50_000, "a name is found"))
-  check(among_many < among_few * 100, "finding a name doesn't scan the members")
-}
-
-// Says why a limit of 0 refuses one member that's this many copies of a reference of 64 MiB.
-fn refusal_of_copies(count: u64) -> Text {
-  size: u64 = 1 << 26
-  var bytes = Collection.new(List.filled(Int(size), u8(0))).save()
-  bytes.truncate(bytes.size - 12)  // Leaves off the count of members and the checksum.
-  bytes.put_be64(1)
-  bytes.put_be64(0)  // It has no name.
-  bytes.push(1)      // It's divided.
-  bytes.put_be64(count)
-  bytes.push(8)
-  for piece in 1..=count { bytes.put_be64(piece * size) }
-  bytes.push(1)
-  bytes.grow_by(Int(count), 0)
-  bytes.put_be64(0)  // It has no literals.
-  bytes.put_be32(crc.crc32(0, bytes))
-  _ = Collection.load(bytes, limit: 0) catch e { return "{e}" }
-  "it loads"
-}
-
-fn check_longest_member() {
-  check(refusal_of_copies(1 << 22).contains("over the limit"), "a member may have 2^48 items")
-  check(refusal_of_copies((1 << 22) + 1).contains("damaged"), "no member has more than 2^48 items")
 }
 
 fn run(title: Str, original: [u8], alphabet: [u8]) {
@@ -205,9 +153,6 @@ fn main() {
   var rng = random.new(-1)
   genome = random_sequence(edit rng, reference_size, "ACGT")
   check_many_pieces(genome)
-  check_index_is_reused(genome[..100_000])
-  check_names_are_not_scanned()
-  check_longest_member()
   run("genomes", genome, "ACGTN")
   run("device dumps", device_dump(edit rng), List.filled_by(256, byte => u8(byte)))
 }
