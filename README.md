@@ -85,7 +85,7 @@ A piece is one copied stretch or one run of literals. It takes two numbers, of 1
 
 The first `add` builds a search index, in linear time, and so does each `switch_reference`. It's kept until `drop_index`, and is a little over four times the size of a reference of more than 64 KiB, up to 4 GiB. Building it briefly takes 8 to 21 times the size of the reference, and 11 to 15 times for a genome or random bytes. Reading never needs it. A slice takes a binary search of the member's pieces, and asking who copies a range scans all the members' pieces. Finding a name is one lookup in a hash table. Loading builds an index to check the members, if there are any, and then frees it. It unpacks one piece at a time.
 
-test/full_size.stet stores 2,000 genomes of 1 MB, with 100 changes each. Those 2 GB take 3.4 MB, or 7.7 MB with the index. In a release build on one core, adding them all or switching their reference took about 0.4 s, reading 100 bytes took under 0.1 µs, and asking who copies a range took 0.6 ms.
+bench/times.stet stores 2,000 genomes of 1 MB, with 100 changes each. Those 2 GB take 3.4 MB, or 7.7 MB with the index. In a release build on one core, adding them all or switching their reference took about 0.4 s, reading 100 bytes took under 0.1 µs, and asking who copies a range took 0.6 ms.
 
 With their names, those genomes save as 3.5 MB. Saving took 1 ms, and loading took 0.25 s. These times are from bench/load_time.stet, built the same way. The slowest load that we found, of members with a million short pieces from a tiny reference, took 1.5 times as long as making the collection.
 

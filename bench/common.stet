@@ -2,9 +2,26 @@
 import random
 
 pub const changes = 100
+pub const all_bytes: List<u8> = List.filled_by(256, byte => u8(byte))
 
 pub fn random_sequence(edit rng: random.Rng, size: Size, alphabet: [u8]) -> List<u8> {
   List.filled_by(size, _ => alphabet[rng.below(alphabet.size)])
+}
+
+// Blocks of data, of zeros and of erased flash, so that long matches tie in many places.
+pub fn device_dump(edit rng: random.Rng, total: Size) -> List<u8> {
+  var dump = List<u8>()
+  while dump.size < total {
+    size = rng.between(1000, 50_000)
+    match rng.below(3) {
+      0 => dump.grow_by(size, 0)
+      1 => dump.grow_by(size, 0xff)
+      else => dump.append(rng.bytes(size))
+    }
+  }
+
+  dump.truncate(total)
+  dump
 }
 
 // The same id always gives the same member, so the members needn't be kept to be compared.

@@ -1,28 +1,13 @@
-// Stores thousands of near-identical sequences, checks what they read back as, how they're divided
-// and how much room they take, saves and loads them, and prints how long each job took.
+// Stores 2,000 genomes, and then 2,000 device dumps, of 1 MB each. It checks what they read back
+// as, how they're divided and how much room they take, before and after a save and a switch. It
+// also checks that a slice is far quicker to read than its member. bench/times.stet prints times.
 import random
 import variants { Collection }
-import /bench/common { changes, check, print_time, random_sequence, time_200_calls, variant }
+import /bench/common { all_bytes, check, device_dump, random_sequence, time_200_calls, variant }
 
 const reference_size = 1_000_000
 const member_count = 2000
 const slice_size = 100
-
-// Blocks of data, of zeros and of erased flash, so that long matches tie in many places.
-fn device_dump(edit rng: random.Rng) -> List<u8> {
-  var dump = List<u8>()
-  while dump.size < reference_size {
-    size = rng.between(1000, 50_000)
-    match rng.below(3) {
-      0 => dump.grow_by(size, 0)
-      1 => dump.grow_by(size, 0xff)
-      else => dump.append(rng.bytes(size))
-    }
-  }
-
-  dump.truncate(reference_size)
-  dump
-}
 
 // Checks a member's pieces by searching the reference itself, with no index.
 fn check_pieces(collection: Collection, id: Int, sequence: [u8]) {
@@ -85,9 +70,8 @@ fn check_many_pieces(genome: [u8]) {
 }
 
 fn check_saved(collection: Collection, original: [u8], alphabet: [u8]) {
-  var bytes = List<u8>(), loaded = Collection.new("")
-  print_time("save", () => { bytes = collection.save() })
-  print_time("load {bytes.size} bytes", () => { loaded = Collection.load(bytes) })
+  bytes = collection.save()
+  loaded = Collection.load(bytes)
 
   var bound = original.size + 64
   for id in 0..member_count {
@@ -103,56 +87,56 @@ fn check_saved(collection: Collection, original: [u8], alphabet: [u8]) {
   check_members(loaded, original, alphabet)
 }
 
-fn run(title: Str, original: [u8], alphabet: [u8]) {
-  Console.print("{member_count} {title} of {reference_size} bytes, with {changes} changes each")
-  var collection = Collection.new(original), rng = random.new(0)
-  print_time("make and add them", () => {
-    for id in 0..member_count {
-      collection.add_named("s{id}", variant(original, id, alphabet))
-    }
-  })
-
+// README.md says that the index is a little over four times the size of such a reference.
+fn check_dropping_index(edit collection: Collection) {
   with_index = collection.total_size()
   collection.drop_index()
-  Console.print("  room: {collection.total_size()} bytes, or {with_index} with the index")
-  check_members(collection, original, alphabet)
-  check_saved(collection, original, alphabet)
-
-  // README.md says that the index is a little over four times the size of such a reference.
   index_size = with_index - collection.total_size()
   check(4 * reference_size < index_size <= 4 * reference_size * 16 / 15, "the index's size")
+}
 
-  check_direct_access(collection, 1, times_faster: 10)
-  print_time("read a million slices of {slice_size} bytes", () => {
-    for _ in 0..1_000_000 {
-      start = rng.below(reference_size / 2)
-      slice = collection.slice(rng.below(member_count), start, start + slice_size)
-      check(slice.size == slice_size, "a slice has the size that was asked for")
-    }
-  })
+fn check_random_ranges(collection: Collection, edit rng: random.Rng) {
+  for _ in 0..1_000_000 {
+    start = rng.below(reference_size / 2)
+    slice = collection.slice(rng.below(member_count), start, start + slice_size)
+    check(slice.size == slice_size, "a slice has the size that was asked for")
+  }
 
-  print_time("ask who copies 100 ranges", () => {
-    for _ in 0..100 {
-      start = rng.below(reference_size - 1000)
-      whole = collection.members_copying(start, start + 1000)
-      check(whole.is_sorted(), "copiers are listed in order")
-    }
-  })
+  for _ in 0..100 {
+    start = rng.below(reference_size - 1000)
+    copiers = collection.members_copying(start, start + 1000)
+    check(copiers.is_sorted(), "copiers are listed in order")
+  }
+}
 
-  print_time("switch reference", () => collection.switch_reference(variant(original, 0, alphabet)))
-  check_members(collection, original, alphabet)
-
-  unrelated = rng.bytes(reference_size)
-  print_time("add an unrelated sequence", () => { collection.add(unrelated) })
+fn check_adding_unrelated(edit collection: Collection, unrelated: [u8]) {
+  collection.add(unrelated)
   check(collection.is_plain(member_count), "an unrelated sequence is stored plainly")
   check(collection.read(member_count) == unrelated, "a plain member reads back")
   check_direct_access(collection, member_count, times_faster: 10)
+}
+
+fn check_variants_of(original: [u8], alphabet: [u8]) {
+  var collection = Collection.new(original), rng = random.new(0)
+  for id in 0..member_count {
+    collection.add_named("s{id}", variant(original, id, alphabet))
+  }
+
+  check_dropping_index(edit collection)
+  check_members(collection, original, alphabet)
+  check_saved(collection, original, alphabet)
+  check_direct_access(collection, 1, times_faster: 10)
+  check_random_ranges(collection, edit rng)
+
+  collection.switch_reference(variant(original, 0, alphabet))
+  check_members(collection, original, alphabet)
+  check_adding_unrelated(edit collection, rng.bytes(reference_size))
 }
 
 fn main() {
   var rng = random.new(-1)
   genome = random_sequence(edit rng, reference_size, "ACGT")
   check_many_pieces(genome)
-  run("genomes", genome, "ACGTN")
-  run("device dumps", device_dump(edit rng), List.filled_by(256, byte => u8(byte)))
+  check_variants_of(genome, "ACGTN")
+  check_variants_of(device_dump(edit rng, reference_size), all_bytes)
 }
