@@ -174,10 +174,10 @@ They assume nothing about this package's own functions. They rely on the claims 
 - A later `add` uses the index that's there. test/lookups.stet checks that 200 of them take less time than the first.
 - Saving and loading unpack no whole member. A test refuses, loads and saves one of 100 MB under a memory limit of 2 MB.
 - A false count reserves no room. A test gives each count in the layout five false values, under a memory limit of 1 MB.
-- In an optimized native build, loading takes at most twice as long as making the collection afresh. test/load_time.sh checks that for each row of the table of times.
-- In that build, merging 2,000 genomes with the same reference takes under a tenth of the time of reading and adding them. test/merge_time.sh checks that.
+- In an optimized native build, loading takes at most twice as long as making the collection afresh. bench/load_time.stet checks that for each row of the table of times.
+- In that build, merging 2,000 genomes with the same reference takes under a tenth of the time of reading and adding them. bench/merge_time.stet checks that.
 - Merged members don't keep the other's reference in memory, and a merge from another reference unpacks one member at a time. Each has a test under a memory limit of 2 MB.
-- A switch or a merge is refused before the room is taken. Tests refuse 50 MB of members under a memory limit of 2 MB, and a merge of 20,000 tiny ones under 1 MB. test/limits.sh refuses 2 GB under 100 MB.
+- A switch or a merge is refused before the room is taken. Tests refuse 50 MB of members under a memory limit of 2 MB, and a merge of 20,000 tiny ones under 1 MB. bench/limits.stet refuses 2 GB under 100 MB.
 - A switch or a merge that's within its limit leaves an index just when it would with no limit.
 - A merge leaves the other collection unchanged, and later changes to one don't reach the other. Stet's ownership rules ensure that, so it has tests and no claim.
 - Finding a name doesn't scan the members. test/lookups.stet times it among 100,000.
