@@ -1,7 +1,10 @@
 # variants
-A collection of similar sequences of bytes, such as device dumps or gene variants. Each member is kept as copies from one reference plus literals, so thousands of them take little more room than one, and any slice can be read without unpacking the rest.
+This package keeps thousands of similar sequences of bytes, such as device dumps or gene variants, in little more room than one of them takes. You give it a *reference*, and each sequence that you add becomes a *member* of the collection. You can read any part of a member without unpacking the rest.
 
-Add it to your project with `stet add PATH/TO/THIS/FOLDER local/variants`, and then:
+A member is *divided* into *pieces*. Each piece is a stretch that's copied from the reference, or a run of *literals*, which are bytes that the reference doesn't have. If its pieces would take more room than its own bytes, the member is stored *plainly* instead.
+
+## An example
+Add the package to your project with `stet add PATH/TO/THIS/FOLDER local/variants`. This program stores two sequences, reads part of one, and then saves the collection and loads it again.
 
 ```stet
 import local/variants { Collection }
@@ -9,29 +12,88 @@ import local/variants { Collection }
 fn main() {
   var lines = Collection.new("the quick brown fox jumps over the lazy dog")
   id = lines.add("the quick RED fox jumps")  // Stored as copy 0..10, "RED" and copy 15..25.
+  lines.add_named("lazy", "the lazy fox")
 
-  Console.print(lines.slice(id, 10, 17).utf8_lossy())  // RED fox
-  Console.print("{lines.members_copying(4, 9)}")  // [0], since that member copies "quick".
+  Console.print(lines.slice(id, 10, 17).utf8_lossy())
+  Console.print("{lines.length(id)} bytes are stored in {lines.stored_size(id)}")
 
-  // This is refused if the collection would then take more than 1 MB.
-  lines.switch_reference_within("a quick RED fox", limit: 1_000_000)
-  Console.print(lines.read(id).utf8_lossy())  // the quick RED fox jumps
-
-  lines.add_named("slow", "a slow RED fox")
-  bytes = lines.save()  // Keep these in a file, as with io.save.
-
-  // In a later run. The limit is on the members' total length.
+  bytes = lines.save()  // You can keep these in a file, as with io.save.
   loaded = Collection.load(bytes, limit: 1_000_000)
-  if loaded.id_of("slow") is some(slow) {
-    Console.print(loaded.read(slow).utf8_lossy())  // a slow RED fox
-  }
+  if loaded.id_of("lazy") is some(lazy) { Console.print(loaded.read(lazy).utf8_lossy()) }
 }
 ```
 
-demo/main.stet is a longer example, which prints each member's pieces.
+It prints:
+
+```text
+RED fox
+23 bytes are stored in 9
+the lazy fox
+```
+
+A collection can also say which members copy a range of the reference, switch to another reference, and merge another collection into itself. demo/main.stet shows the first two, and [Calls](#calls) lists everything.
+
+## What's proved
+These hold for any reference and any members, whatever you've added, merged, switched or loaded before.
+
+**Reading and storing**
+- A whole member, a slice or a position reads back exactly as it was added.
+- A call that takes an id, a position or a range is refused exactly when one of them is bad. The refusal gives the bad value, with the true length for a position or a range. If the id is bad too, it gives the id.
+- Unless a member is plain, its pieces spell it out. Each copied stretch is the longest match at that point, and the earliest on a tie. Only bytes that the reference has nowhere are literals, and literals in a row make one piece.
+- A member is plain exactly when it's shorter than its pieces would be, and its stored size is the lesser of the two.
+- The total size is the reference, plus each member's stored size, plus the search index if there is one. The index counts as one number for each position of the reference, and at most a fifteenth more.
+- Asking who copies a range lists exactly the members with a stretch that covers it, or that overlaps it if you ask about any of it. They come in order and once each. A plain member is never listed, and nobody is listed for an empty range.
+- A name leads to the one member that was added under it, and that member gives it back. A new name is refused exactly when it's empty or in use. The refusal says which, and gives the id of any member that has it.
+
+**Switching and merging**
+- After a switch, every member reads as before, and keeps its id and its name.
+- After a merge, so do your own members, and your reference stays. The other's members follow yours in order, with their names, and read back exactly, whatever its reference. Merging a collection with no members changes nothing.
+- A merge with no limit is refused exactly when a member of yours and one of the other's have the same name. The refusal gives your member's id for the first such name in the other's order. With a limit, this refusal comes first.
+- If the references have the same bytes, a merge builds no index, and leaves yours as it was.
+- A switch or a merge is refused for its limit exactly when your total size afterwards, without the index, would be over it. The refusal gives your limit. Within the limit, you get the same reference, members and names as with none.
+- A refused add, merge or switch changes nothing, not even whether you have an index.
+
+**Saving and loading**
+- Saving gives [the layout below](#the-saved-bytes) for the reference, the sequences and the names, so nothing else affects the bytes, and it builds no index. The bytes are no longer than the reference, the members' stored sizes and their names, plus 32 for each member and 64 for the whole.
+- Whatever you save loads again with the same reference, ids, names, contents and pieces, and with no index. The one exception is a collection that's over your limit, which is refused as that.
+- Any bytes that load give a collection that's within your limit and saves as those very bytes.
+- Saved bytes that are cut short, have anything appended or have any one byte changed are refused, and never as over the limit.
+- The first two of [loading's refusals](#refusals) are given exactly when their table says. A refusal for the limit gives your limit, and comes before any index is built.
+
+Adding, merging, switching, saving, loading, finding a name and each call that takes an id or a range are proved to finish without a panic, unless memory or the stack runs out.
+
+### Where the proofs stop
+The claims are in variants.stet, and use the definitions in internal/rules.stet and internal/layout.stet, which call none of the package's code. The proofs assume nothing about this package's own functions, including its sort and its search. They do rely on the claims of Stet's libraries, such as that changing one byte changes a CRC-32.
+- Any call can run out of memory. The [warnings](#warnings) say what the limits don't cover.
+- The sizes count the data in the lists, and don't measure memory. They leave out names, bookkeeping and spare capacity.
+- A change to several saved bytes isn't proved to be refused. If the checksum still fits and the rules are kept, the bytes load as a different collection. So the checksum shows accidents, and not who made the bytes.
+- The sort that builds the index calls itself, and isn't proved to fit on the stack. Each level has at most half the text of the one above, so there are under 50. A switch or a merge builds the index before it changes or adds any member.
+- `total_size` checks for overflow at run time. Other checks stay in the built code too, and `stet add` counts them, but they never fail in the calls that are proved not to panic.
+
+## What's only tested
+Tests with a limit on memory check these:
+- Members really share the reference, and a switch or a merge unpacks one at a time. 50 MB of members are added, switched, merged and read in 2 MB, and merged members don't keep the other's reference in memory.
+- Saving and loading unpack no whole member. One of 100 MB is refused, loaded and saved in 2 MB.
+- A false count in saved bytes reserves no room.
+- A switch or a merge is refused before the room is taken. Tests refuse 2 GB of members in 100 MB, 50 MB in 2 MB, and a merge of 20,000 tiny ones in 1 MB.
+
+Scripts time these in native code, which is optimized only for the last two:
+- Reading a slice or a position takes under a tenth of the time that reading its 1 MB member does, whether that's divided or plain, and under a hundredth for a member of 50,000 pieces.
+- Adding reuses the index, so 200 later adds take less time than the first.
+- Finding a name among 100,000 doesn't scan them.
+- Loading takes at most twice as long as making the collection afresh, for each row of its table in [Time](#time).
+- Merging 2,000 genomes with the same reference takes under a tenth of the time of reading and adding them.
+
+Ordinary tests check these:
+- A merge leaves the other collection unchanged, and later changes to one don't reach the other. Stet's ownership rules ensure that too.
+- A switch or a merge that's within its limit leaves an index just when it would with no limit.
+- Bytes that have the right checksum, but break a rule, get the refusal that the table gives when there's a limit.
+- Each refusal's wording, the exact length of the saved bytes and the index's exact size are right.
+
+The tests also compare the package with a slow, obvious model, which shares nothing with the proofs' definitions. They use short words, generated adds, merges, switches and saves, and references of up to 70,000 bytes. Some members' pieces are also checked by searching a 1 MB reference directly. No test has a reference of over 4 GiB, though the wider sort that one would get is proved, and is tested on short texts.
 
 ## Calls
-Ids and positions count from 0, and a range includes its start but not its end. A bad id, position or range fails with a `Problem`.
+Ids and positions count from 0, and a range includes its start but not its end. A name can be any text that isn't empty, and names are compared byte for byte.
 
 | Call | What it does |
 |-|-|
@@ -54,15 +116,10 @@ Ids and positions count from 0, and a range includes its start but not its end. 
 | `stored_size(id)`, `total_size()` | Count the bytes of data that a member or the collection holds, leaving out names. |
 | `drop_index()` | Frees the search index. A later `add` or `switch_reference` builds one again. |
 
-The two `members_copying` calls are about how members are stored, and aren't a search of their contents. A plain member copies nothing, and a stretch that the reference has twice is copied from the earlier place.
+After `first = mine.merge(other)`, the other's member `i` has the id `first + i` in yours.
 
-**A member that isn't listed needn't differ from the reference there.** One change can hide the unchanged bytes after it, since the longest match for the changed byte and those after it is somewhere else. Against the reference in the example above, `the quick brown dox jumps over the lazy dog` is copy 0..16, copy 40..42 and copy 18..43, because its `do` is found in `dog`. It differs only at position 16, but neither call lists it for 17..18, though both do for 18..43. In a genome of 1 MB, one change hides about ten bytes. So before you report a variant, read that part of the member with `slice`.
-
-A name is any text that isn't empty, and names are compared byte for byte. `add_named` fails with a `NameProblem`, which is `:empty_name` or `:name_in_use(id)`, and then changes nothing.
-
-After `first = mine.merge(other)`, the other's member `i` has the id `first + i` in yours. Your reference, ids and names stay, and the two collections remain independent. If both have the same name, `merge` fails with `:name_in_use(id)` and changes nothing. The id is that of your member with the first such name, in the other's order. If the references differ, each of the other's members is read and added in turn, which takes as long as adding does and leaves you with an index.
-
-**Give a switch or a merge a limit, unless you know that the members are near the reference.** One that's unlike it is stored at full length, so a switch to the same reference in lower case turns 3.4 MB of genomes into 2 GB. The two `_within` calls fail with a `SizeProblem`, which is `:over_limit(limit)`, if `total_size` would be more than the limit afterwards, with the index freed. That's so even if the collection would shrink or stay as it is. A refused call changes nothing, not even whether you have an index, and one that isn't refused does just what the call with no limit does. If a merge also has a name in use, it's refused for the name.
+### Refusals
+A bad id, position or range fails with a `Problem`. `add_named` and the two merges can fail with a `NameProblem`, which is `:empty_name` or `:name_in_use(id)`. The two `_within` calls can fail with a `SizeProblem`, which is `:over_limit(limit)`.
 
 `load` repairs nothing. It fails with the first `LoadProblem` here that applies:
 
@@ -74,20 +131,39 @@ After `first = mine.merge(other)`, the other's member `i` has the id `first + i`
 | `:over_limit(limit)` | The members' total length is more than your limit. |
 | `:damaged` | A member isn't stored as `add` would store it. |
 
-**Give a limit for bytes that someone else made.** Under 3 MB can describe a member of 200 GB. That loaded in 13 s and 22 MB of memory, but reading it whole or switching its reference would unpack it. A limit refused it in 5 ms. The checksum shows accidents, and not who made the bytes.
+## Warnings
+**Give a switch or a merge a limit, unless you know that the members are near the reference.** A member that's unlike it is stored at full length, so a switch to the same reference in lower case turns 3.4 MB of genomes into 2 GB. The limit applies even if the collection would shrink or stay as it is. It doesn't cover names, bookkeeping or the index. A member that has to be divided again is unpacked whole to be measured, however low the limit is, and a switch with a limit holds your old index while it builds the new one.
 
-## Room and time
-**Every time in this README, and every bound on one, is for optimized native code,** as `stet build` or `stet release` makes it, unless it says otherwise. None is promised for a JavaScript or Wasm build. In JavaScript, loading the 100 members below that share no byte took 2.5 to 2.9 times as long as making them afresh.
+**Give `load` a limit for bytes that someone else made.** Under 3 MB can describe a member of 200 GB. That loaded in 13 s and 22 MB of memory, but reading it whole or switching its reference would unpack it. A limit refused it in 5 ms. The limit doesn't cover the reference, the index that's built from it, the names or the number of empty members. Those grow with the length of the bytes, so cap that too.
 
-A piece is one copied stretch or one run of literals. It takes two numbers, of 1, 2, 4 or 8 bytes each, whichever holds the member's largest, and each literal takes a byte. A member is stored plainly if its length is less than that total. Either form also has 125 to 175 bytes of bookkeeping, which the sizes leave out. They leave out a name too, which is kept twice, so that it can be found.
+**A member that isn't listed as copying a range needn't differ from the reference there.** The two `members_copying` calls say how members are stored, and don't search their contents. So they miss a plain member, and one that copies the same bytes from an earlier place. One change can also hide the unchanged bytes after it. Against the example's reference, `the quick brown dox jumps over the lazy dog` is copy 0..16, copy 40..42 and copy 18..43, because its `do` is found in `dog`. It differs only at position 16, but neither call lists it for 17..18, though both do for 18..43. In a genome of 1 MB, one change hides about ten bytes. So before you report a variant, read that part of the member with `slice`.
 
-**Beware of long runs of one byte,** such as a gap of Ns in a genome or an erased block in a dump. A literal is only ever a byte that the reference lacks, so if the reference has that byte only singly, each byte of the run is a piece of its own. Take 100,000 bytes of random ACGT with one N as the reference, and a member that's the same but for Ns at 20,000..32,500. If the reference's N is at 50,000, the member stays divided, in 75,012 bytes. If it's at 90,000, each piece's source takes four bytes instead of two, so the member is stored plainly, and copies nothing. The way round is to append a long run of that byte to the reference. With 1,000 Ns there, the member takes under 200 bytes in either case.
+**Beware of long runs of one byte,** such as a gap of Ns in a genome or an erased block in a dump. If the reference has that byte only singly, each byte of the run is a piece of its own. Take 100,000 bytes of random ACGT with one N as the reference, and a member that's the same but for Ns at 20,000..32,500. If the reference's N is at 50,000, the member stays divided, in 75,012 bytes. If it's at 90,000, each piece's source takes four bytes instead of two, so the member is stored plainly. The way round is to append a long run of that byte to the reference. With 1,000 Ns there, the member takes under 200 bytes in either case.
 
-The first `add` builds a search index, in linear time, and so does each `switch_reference`. It's kept until `drop_index`, and is a little over four times the size of a reference of more than 64 KiB, up to 4 GiB. Building it briefly takes 8 to 21 times the size of the reference, and 11 to 15 times for a genome or random bytes. Reading never needs it. A slice takes a binary search of the member's pieces, and asking who copies a range scans all the members' pieces. Finding a name is one lookup in a hash table. Loading builds an index to check the members, if there are any, and then frees it. It unpacks one piece at a time.
+## Room
+A piece takes two numbers, of 1, 2, 4 or 8 bytes each, whichever holds the member's largest, and each literal takes a byte. So 2,000 genomes of 1 MB, with 100 changes each, take 3.4 MB, or 7.7 MB with the index. Beyond that, we measured 125 to 175 bytes of bookkeeping for each member, and a name is kept twice so that it can be found.
 
-bench/times.stet stores 2,000 genomes of 1 MB, with 100 changes each. Those 2 GB take 3.4 MB, or 7.7 MB with the index. In a release build on one core, adding them all or switching their reference took about 0.4 s, reading 100 bytes took under 0.1 µs, and asking who copies a range took 0.6 ms.
+Dividing a sequence needs a search index of the reference, and reading never does. The first add builds one, as does each switch, and a merge from another reference if you have none. It's kept until `drop_index`. Loading builds one to check the members, if there are any, and then frees it. For a reference of more than 64 KiB, up to 4 GiB, the index is a little over four times its size. As we measured it, building one takes linear time, and briefly takes 8 to 21 times the size of the reference, or 11 to 15 times for a genome or random bytes.
 
-With their names, those genomes save as 3.5 MB. Saving took 1 ms, and loading took 0.25 s. These times are from bench/load_time.stet, built the same way. The slowest load that we found, of members with a million short pieces from a tiny reference, took 1.5 times as long as making the collection.
+## Time
+These times are only measured, by the programs in bench/. **Every measured time in this README is for optimized native code on one core,** as `stet build` or `stet release` makes it, unless it says otherwise. No time or bound is promised or tested for a JavaScript or Wasm build.
+
+| Job, on those 2,000 genomes | Time |
+|-|-:|
+| Adding them all, or switching their reference | 0.4 s |
+| Reading 100 bytes, by a binary search of the member's pieces | under 0.1 µs |
+| Asking who copies a range, which scans all the members' pieces | 0.6 ms |
+| Saving them with their names, as 3.5 MB | 1 ms |
+| Loading them | 0.25 s |
+| Merging 2,000 more with the same reference, which copies them as they're stored | 0.5 ms |
+| Merging those from another reference | 0.34 s |
+| Reading and adding those one by one | 0.35 s |
+| Switching within a limit of 20 MB | 0.8 s |
+| Refusing both a switch and a merge that would take 2 GB, with that limit | 55 ms |
+
+A switch or a merge with a limit first measures the members one at a time, and stops as soon as they're over. If they fit, it divides them again, so it takes about twice as long as with no limit. A merge with the same reference only has to add up the stored sizes.
+
+Loading checks how each member is stored, so it takes about as long as making the collection:
 
 | Members | Making afresh | Loading |
 |-|-:|-:|
@@ -97,15 +173,7 @@ With their names, those genomes save as 3.5 MB. Saving took 1 ms, and loading to
 | 100 of 1 MB that share no byte with the reference | 35 ms | 44 ms |
 | 200,000 of 50 bytes | 28 ms | 32 ms |
 
-If two collections' references have the same bytes, merging copies the members as they're stored, and builds no index. bench/merge_time.stet folds 2,000 of those genomes into 2,000 others, with both collections just loaded. These are the best of five tries, in a release build.
-
-| How | Time |
-|-|-:|
-| Merging | 0.5 ms |
-| Reading and adding them one by one | 350 ms |
-| Merging, when the batch has another reference | 340 ms |
-
-A call with a limit measures the members one at a time, keeps none of them, and stops as soon as they're over. So a refusal only needs memory for building one index and working on one member. A call that goes ahead then divides each member again, and takes about twice as long as it would with no limit. A merge with the same reference just adds up the stored sizes, and still unpacks nothing and builds no index. In bench/limits.stet, with a limit of 20 MB, refusing both a switch of 2,000 such genomes to lower case and their merge into an empty reference took 55 ms, and switching them to a near reference took 0.8 s.
+The slowest load that we found took 1.73 times as long as making the collection, for plain members that share no byte with the reference. In JavaScript, the table's 100 such members took 2.5 to 2.9 times as long.
 
 ## The saved bytes
 Every number is unsigned and big-endian. *Sized bytes* are their count, in 8 bytes, and then the bytes themselves.
@@ -136,56 +204,3 @@ A member is:
 A *table* is one byte that gives a width, and then a number of that many bytes for each piece. The width is the least of 1, 2, 4 and 8 that holds all the table's numbers, so it's 1 if there are none. No piece is empty, and no member is longer than 2^48, the most that a list can hold.
 
 So the bytes are the reference and 32 more, plus each member's stored size, its name, and 17 more if it's plain or 27 if it's divided.
-
-## What's proved
-These hold for any reference and any members, in a new collection or a loaded one, whatever is added or merged later and however often the reference is switched. The claims are in variants.stet. They use the definitions in internal/rules.stet and internal/layout.stet, which call none of the package's code.
-- A whole member, a slice or a position reads back exactly as it was added.
-- A call that takes an id, a position or a range is refused exactly when one of them is bad. The `Problem` says which, and gives the bad value, with the true length for a position or a range. If the id is bad too, it names the id.
-- Unless a member is plain, its `pieces` spell it out, literals included.
-- Each copied stretch is the longest match at that point, and the earliest on a tie. A literal is a byte that the reference has nowhere, and literals in a row make one piece. The suffix sort and the search are proved too, for references of any size.
-- A member is stored plainly exactly when it's shorter than its pieces would be, counted as "Room and time" says. Its `stored_size` is the lesser of the two, so it's never more than its length.
-- The two `members_copying` calls list exactly the members with a copied stretch that covers the range, or for `members_copying_any_of`, overlaps it. They come in order and once each. A plain member is never listed, whatever it holds, and nobody is listed for an empty range.
-- `total_size` is the reference, plus each member's stored size, plus the index if there is one. The index counts as one number for each position of the reference, and at most a fifteenth more.
-- A name leads to the one member that was added under it, and `name` gives it back. `add_named` is refused exactly when the name is empty or in use. It then says which, gives the id that has the name, and changes nothing.
-- After a merge, each of the other's members reads back exactly at its new id, and has its name, whatever the other's reference. Your own members read as before and keep their ids and names, and your reference stays. Merging a collection with no members changes nothing.
-- A merge is refused exactly when a member of yours and one of the other's have the same name. It then changes nothing, and gives your member's id for the first such name in the other's order.
-- If the references are the same, a merge builds no index, and leaves your index as it was. Its speed is only tested.
-- A switch or a merge with a limit never leaves you over it, and is refused for it exactly when you would have been. It then gives your limit and changes nothing, not even the index. Otherwise it leaves the same reference, members and names as the call with no limit. A shared name is refused first, as `merge` refuses it, and with the same reference no index is built.
-- `save` returns the bytes that the layout above gives for the reference, the sequences and the names, so nothing else affects them. They're no longer than the reference, the members' stored sizes and their names, plus 32 bytes for each member and 64 for the whole. Saving builds no index.
-- Whatever is saved loads again with the same reference, ids, names and contents, and so the same pieces, and with no index. The one exception is a collection that's over your limit, which is refused as that.
-- Any bytes that load give a collection that's within your limit and saves as those very bytes.
-- Saved bytes that are cut short, have anything appended or have any one byte changed are refused, and never as over the limit.
-- `load` refuses bytes as `:not_a_collection` exactly when they lack the mark, and as `:unknown_version` exactly when they have the mark and another version, which it gives. `:over_limit` gives your limit, and comes before any index is built.
-- `add`, `add_named`, `merge`, `switch_reference`, the two `_within` calls, `save`, `load`, `id_of` and each call that takes an id or a range finish without a panic, unless memory or the stack runs out, as the next section says.
-
-## Where the proofs stop
-They assume nothing about this package's own functions. They rely on the claims of Stet's libraries, such as that changing one byte changes a CRC-32.
-- Any call can run out of memory. A switch holds the new index and one unpacked member as it works, and each member that's unlike the new reference becomes plain. So with no limit, a switch to an unrelated reference needs room for all the members at full length. The same goes for the members that are merged from another reference.
-- The limit on a switch or a merge counts what `total_size` does, so it leaves out names and bookkeeping, and the index too. A member is unpacked whole to be measured, however low the limit is. A switch with a limit holds your old index while it builds the new one.
-- `load`'s limit is only on the members' total length. It doesn't bound the reference, the index that's built from it, the names or the number of empty members. Those grow with the length of the bytes, so cap that too if someone else made them.
-- A change to several bytes isn't proved to be refused. If the checksum still fits and the rules are kept, the bytes load as a different collection.
-- The sort that builds the index, for an add, a merge, a switch or a load, calls itself, and isn't proved to fit on the stack. Each level has at most half the text of the one above, so there are under 50. A switch or a merge builds the index before it changes or adds any member.
-- The sizes are counts of the data in the lists, and not measurements of memory. They leave out bookkeeping and spare capacity.
-- `total_size` adds up its parts with a check for overflow at run time. Other checks stay in the built code too, and `stet add` counts them, but the proofs show that they never fail in the calls that are listed as finishing without a panic.
-
-## What's only tested
-- A slice or a position is read without unpacking the rest. test/full_size.stet checks that it takes under a tenth of the time that a whole member does, whether that's divided or plain, and under a hundredth for a member of 50,000 pieces.
-- Members really share the reference, and a switch unpacks one at a time. A test adds, switches and reads 50 MB of members under a memory limit of 2 MB.
-- A later `add` uses the index that's there. test/lookups.stet checks that 200 of them take less time than the first.
-- Saving and loading unpack no whole member. A test refuses, loads and saves one of 100 MB under a memory limit of 2 MB.
-- A false count reserves no room. A test gives each count in the layout five false values, under a memory limit of 1 MB.
-- In an optimized native build, loading takes at most twice as long as making the collection afresh. bench/load_time.stet checks that for each row of the table of times.
-- In that build, merging 2,000 genomes with the same reference takes under a tenth of the time of reading and adding them. bench/merge_time.stet checks that.
-- Merged members don't keep the other's reference in memory, and a merge from another reference unpacks one member at a time. Each has a test under a memory limit of 2 MB.
-- A switch or a merge is refused before the room is taken. Tests refuse 50 MB of members under a memory limit of 2 MB, and a merge of 20,000 tiny ones under 1 MB. bench/limits.stet refuses 2 GB under 100 MB.
-- A switch or a merge that's within its limit leaves an index just when it would with no limit.
-- A merge leaves the other collection unchanged, and later changes to one don't reach the other. Stet's ownership rules ensure that, so it has tests and no claim.
-- Finding a name doesn't scan the members. test/lookups.stet times it among 100,000.
-- Which refusal is given for bytes that have the right checksum, and break a rule, when there's a limit.
-- The wording of each refusal's message.
-- The exact length of the saved bytes, within the bound above.
-- The index's exact size, within the bounds above.
-
-The tests also compare the package with a slow, obvious model, which shares nothing with the proofs' definitions. They do that on short words, on generated sequences, additions, merges and switches, and on references of up to 70,000 bytes, on both sides of where positions take two bytes and four. The model also writes the saved bytes, from the layout above. test/full_size.stet checks some members' pieces against a 1 MB reference, by searching it directly.
-
-test/full_size.stet checks its bounds on time in unoptimized native code, and no test times a JavaScript or Wasm build. The times in "Room and time" are only measured, and so are the bookkeeping, the linear time to build the index and the memory that building it takes. No test has a reference of over 4 GiB. The wider sort that one would get is proved, and is tested on short texts.
