@@ -44,7 +44,6 @@ proof fn none_begins_another(one: Contents, other: Contents) {
   claim one.bytes().size == other.bytes().size
 
   spec bytes = layout.sealed(other.bytes())[header_size..]
-  prove one.bytes().is_prefix_of(bytes) and other.bytes().is_prefix_of(bytes)
   fields_of(one, bytes)    // Both have their counts in the same bytes.
   fields_of(other, bytes)  // So they have as many members, starting at the same place.
   members_end_alike(one, other, one.members.size, bytes[16 + one.reference.size..])

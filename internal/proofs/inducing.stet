@@ -87,7 +87,6 @@ proof fn passes_induce(
 
   if text[i] == text[j] and not rises(text, i) and not rises(text, j) {
     prove falls[i + 1] < falls[j + 1]
-    if i + 1 < text.size { prove text[i + 1] <= text[j + 1] }
   }
 }
 
