@@ -1,7 +1,6 @@
 // Inputs that several modules' tests share.
 
 import random
-import /bench/common { random_sequence }
 import ./division { Piece, Stretch }
 import ./index { Index }
 
@@ -10,9 +9,10 @@ pub fn literals(run: Str) -> Piece { :literals(copy run.bytes) }
 
 pub fn index_of(reference: [u8]) -> Index { Index.new(Frozen.of(copy reference)) }
 
+// This doesn't call bench/common.stet's generator, since a thorough run would damage its alphabet.
 pub fn random_genome(seed: Int, size: Size) -> List<u8> {
   var rng = random.new(seed)
-  random_sequence(edit rng, size, "ACGT")
+  List.filled_by(size, _ => "ACGT".bytes[rng.below(4)])
 }
 
 // Every word of at most max_size letters from the alphabet.
